@@ -1,0 +1,3 @@
+# Coral Patch Map Comparer
+
+Follows coral colonies across character maps of one reef square.

@@ -1,0 +1,58 @@
+// coralmap MAP...
+//
+// Reads the maps of one reef square, oldest first, and prints a report on them.
+import cli
+import io
+import system
+import ./survey
+
+// Compares maps of one reef square. In a map, a letter is a type of coral, '.' is sand, '?' is
+// unreadable, and a digit is a marker pin.
+data Options {
+  maps: Files,  // one file for each survey, oldest first
+}
+
+type Files = List<cli.File> where it.size > 0
+
+Options is cli.Cli { maps as "MAP" }
+
+table Trouble | exit_code: u8 {
+  bad_map     | 1
+  cannot_read | 2
+  lost_output | 3
+}
+
+type Failure { trouble: Trouble, message: Text }
+
+fn read_survey(file: cli.File) -> survey.Survey {
+  contents = io.read(file.path()) catch e {
+    fail Failure { trouble: :cannot_read, message: e.unquoted() }
+  }
+
+  // A comment may be in any encoding. In a row, a byte that isn't UTF-8 is a bad character.
+  survey.parse(contents.utf8_lossy()) catch e {
+    fail Failure { trouble: :bad_map, message: "{file}: {e.message()}" }
+  }
+}
+
+fn run(options: Options) {
+  var report = ""
+  for file in options.maps {
+    grid = read_survey(file).grid
+    report.add("{file}: {grid.height} x {grid.width}\n")
+  }
+
+  io.with_stdout(add => add(report)) catch e {
+    fail Failure { trouble: :lost_output, message: "the report is incomplete: {e.text()}" }
+  }
+}
+
+fn main() -> u8 {
+  options = cli.read<Options>("coralmap") catch e { return cli.report(e) }
+  run(options) catch failure {
+    message = system.unquoted_line(failure.message)
+    return io.report(failure.trouble.exit_code, "coralmap: {message}")
+  }
+
+  0
+}

@@ -1,0 +1,39 @@
+// These tests run the real main on a simulated machine.
+import server/scenarios { CommandResult, run_command, start_command, write_file }
+
+fn with_tool(scene: fn()) {
+  scenarios.run(main, autostart: false, files: [("may", "1AA.\n.A?.\n...2\n")], scene)
+}
+
+test "reads a map" with scenarios {
+  with_tool(() => {
+    expect run_command("may") == CommandResult { stdout: "may: 3 x 4\n" }
+  })
+}
+
+test "a bad map ends the run with 1, and prints no report" with scenarios {
+  with_tool(() => {
+    write_file("june", ['A', 0xff])
+    expect run_command("may june") == CommandResult {
+      exit_code: 1,
+      stderr: "coralmap: june: line 1, column 2: U+FFFD isn't a letter, a pin's digit, '.' or '?'\n",
+    }
+  })
+}
+
+test "a missing file or a wrong command line ends the run with 2" with scenarios {
+  with_tool(() => {
+    expect run_command("may june")
+      == CommandResult { exit_code: 2, stderr: "coralmap: june: no such file or folder\n" }
+    expect run_command("").exit_code == 2
+    expect run_command("--help").stdout.contains("oldest first")
+  })
+}
+
+test "a reader that goes away ends the tool with 141" with scenarios {
+  with_tool(() => {
+    process = start_command("may")
+    process.close_output()
+    expect process.wait_for_exit(1m) == 141
+  })
+}

@@ -1,0 +1,31 @@
+test "reads coral, sand, unreadable spots and pins" {
+  survey = parse("1Aa\n.?0\n")
+  expect survey.grid == Grid {
+    height: 2,
+    width: 3,
+    squares: [:unreadable, :coral('A'), :coral('a'), :sand, :unreadable, :unreadable],
+  }
+
+  expect survey.pins.size == 2
+  expect survey.pins.get(1) == Point { row: 0, column: 0 }
+  expect survey.pins.get(0) == Point { row: 1, column: 2 }
+}
+
+test "ignores comments, blank lines and what editors add" {
+  expect parse("\u{feff}# Zoë, at 9 m\r\n#\r\n\r\nA. \t\r\n\n.1") == parse("A.\n.1\n")
+}
+
+fn refusal(text: Str) -> Text {
+  _ = parse(text) catch e { return e.message() }
+  "accepted"
+}
+
+test "says where a map is wrong" {
+  expect refusal(each("", "\n", "# only a comment\n")) == "there is no map in this file"
+  expect refusal("# a\nAA\nA\n") == "line 3: this row has 1 square, but the first has 2"
+  expect refusal("AA\nAAA\n") == "line 2: this row has 3 squares, but the first has 2"
+  expect refusal("1.\n.1\n") == "line 2, column 2: pin 1 is marked twice"
+  expect refusal("A A") == "line 1, column 2: ' ' isn't a letter, a pin's digit, '.' or '?'"
+  expect refusal("AA\n#A") == "line 2, column 1: '#' isn't a letter, a pin's digit, '.' or '?'"
+  expect refusal("A\u{141}") == "line 1, column 2: U+0141 isn't a letter, a pin's digit, '.' or '?'"
+}
