@@ -11,3 +11,28 @@ pub data Point { row: Int, column: Int }
 // A rectangle of squares, stored a row at a time.
 pub data Grid { height: Size, width: Size, squares: List<Square> }
   where squares.size == height * width
+
+// The ground that a set of aligned maps covers. Each of them is a list with an item for every
+// square of it, a row at a time, so one index is the same spot of reef in all of them.
+pub data Frame { top_left: Point, height: Size, width: Size }
+
+pub fn Frame.around(points: [Point]) -> Frame {
+  require points.size > 0
+
+  var low = points[0], high = points[0]
+  for point in points {
+    low = Point { row: min(low.row, point.row), column: min(low.column, point.column) }
+    high = Point { row: max(high.row, point.row), column: max(high.column, point.column) }
+  }
+
+  Frame { top_left: low, height: high.row - low.row + 1, width: high.column - low.column + 1 }
+}
+
+pub fn Frame.area(self) -> Size { @height * @width }
+
+pub fn Frame.index_of(self, point: Point) -> Size {
+  require 0 <= point.row - @top_left.row < @height
+  require 0 <= point.column - @top_left.column < @width
+
+  (point.row - @top_left.row) * @width + point.column - @top_left.column
+}

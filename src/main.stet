@@ -4,6 +4,8 @@
 import cli
 import io
 import system
+import ./report
+import ./site
 import ./survey
 
 // Compares maps of one reef square. In a map, a letter is a type of coral, '.' is sand, '?' is
@@ -31,18 +33,21 @@ fn read_survey(file: cli.File) -> survey.Survey {
 
   // A comment may be in any encoding. In a row, a byte that isn't UTF-8 is a bad character.
   survey.parse(contents.utf8_lossy()) catch e {
-    fail Failure { trouble: :bad_map, message: "{file}: {e.message()}" }
+    fail Failure { trouble: :bad_map, message: "{file.text()}: {e.message()}" }
   }
 }
 
 fn run(options: Options) {
-  var report = ""
-  for file in options.maps {
-    grid = read_survey(file).grid
-    report.add("{file}: {grid.height} x {grid.width}\n")
+  names: List<Text> = options.maps.map(file => "{file.text()}")
+  aligned = site.assemble(options.maps.map(read_survey)) catch site.Misaligned(e) {
+    fail Failure {
+      trouble: :bad_map,
+      message: "can't align {names[e.index]} with {names[e.index - 1]}: {e.mismatch.message()}",
+    }
   }
 
-  io.with_stdout(add => add(report)) catch e {
+  text = report.write(names, aligned)
+  io.with_stdout(add => add(text)) catch e {
     fail Failure { trouble: :lost_output, message: "the report is incomplete: {e.text()}" }
   }
 }

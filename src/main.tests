@@ -5,9 +5,27 @@ fn with_tool(scene: fn()) {
   scenarios.run(main, autostart: false, files: [("may", "1AA.\n.A?.\n...2\n")], scene)
 }
 
-test "reads a map" with scenarios {
+test "reports on two surveys" with scenarios {
   with_tool(() => {
-    expect run_command("may") == CommandResult { stdout: "may: 3 x 4\n" }
+    write_file("june", "2B..\n.AA.\n..A1\n")
+    expect run_command("may june") == CommandResult {
+      stdout: """
+        Surveys
+          1  may
+          2  june  turned 180 degrees clockwise to fit
+
+        """,
+    }
+  })
+}
+
+test "maps that can't be aligned end the run with 1" with scenarios {
+  with_tool(() => {
+    write_file("june", "1AA.\n.A?.\n....\n")
+    expect run_command("may june") == CommandResult {
+      exit_code: 1,
+      stderr: "coralmap: can't align june with may: they share 1 pin, and need at least 2\n",
+    }
   })
 }
 

@@ -20,7 +20,7 @@ expect_text() {
 
 printf '1AA.\n.A?.\n...2\n' > may
 expect_exit 0 "$PROGRAM" may
-expect_text out '3 x 4'
+expect_text out '1  may'
 
 printf 'AA\nA\n' > uneven
 expect_exit 1 "$PROGRAM" may uneven
