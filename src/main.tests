@@ -14,6 +14,19 @@ test "reports on two surveys" with scenarios {
           1  may
           2  june  turned 180 degrees clockwise to fit
 
+        In the maps, + is gained, - is lost, * changed from one type to another, and ? wasn't visible in
+        both surveys. Letters and sand (.) are unchanged, and digits are pins.
+
+        Cover from survey 1 to survey 2, in the 9 squares visible in both
+          1  1A-.
+          2  .A?.
+          3  ..+2
+
+          type  old  gained  lost  new
+          A       3       0     1    2
+          B       0       1     0    1
+          all     3       1     1    3
+
         """,
     }
   })

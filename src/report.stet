@@ -1,6 +1,8 @@
 // Words the results for a reader.
 import unicode
-import ./site { Site }
+import ./cover { Balance, Change }
+import ./grid { Frame }
+import ./site { Layer, Site }
 
 fn indented(text: Str) -> Text { text.lines().map(line => "  {line}\n").join("") }
 
@@ -14,9 +16,78 @@ fn survey_list(names: [Text], site: Site) -> Text {
   "Surveys\n{indented(unicode.format_table(rows, [:right]))}"
 }
 
+const legend = """
+  In the maps, + is gained, - is lost, * changed from one type to another, and ? wasn't visible in
+  both surveys. Letters and sand (.) are unchanged, and digits are pins.
+  """
+
+fn mark(change: Change) -> u8 {
+  match change {
+    :not_compared => '?'
+    :bare => '.'
+    :kept(kind) => kind
+    :gained => '+'
+    :lost => '-'
+    :replaced => '*'
+  }
+}
+
+// Rows are numbered as in the first survey's map.
+fn change_map(frame: Frame, before: Layer, after: Layer) -> Text {
+  var marks = List.filled_by(frame.area(), at => {
+    mark(cover.change(before.squares[at], after.squares[at]))
+  })
+
+  for pin, point in after.pins { marks[frame.index_of(point)] = '0' + u8(pin) }
+
+  rows: List<List<Text>> = List.filled_by(frame.height, row => {
+    line = marks[row * frame.width..(row + 1) * frame.width]
+    ["{frame.top_left.row + row + 1}", line.utf8_lossy()]
+  })
+
+  unicode.format_table(rows, [:right])
+}
+
+fn cover_table(balances: [Balance]) -> Text {
+  var rows: List<List<Text>> = [["type", "old", "gained", "lost", "new"]]
+  for b in balances {
+    rows.push(["{Char(b.kind)}", "{b.old_cover}", "{b.gained}", "{b.lost}", "{b.new_cover}"])
+  }
+
+  rows.push([
+    "all",
+    "{balances.sum(b => b.old_cover)}",
+    "{balances.sum(b => b.gained)}",
+    "{balances.sum(b => b.lost)}",
+    "{balances.sum(b => b.new_cover)}",
+  ])
+  unicode.format_table(rows, [:left, :right, :right, :right, :right])
+}
+
+// Compares the survey at `index` with the one before it.
+fn comparison(site: Site, index: Size) -> Text {
+  before = site.layers[index - 1]
+  after = site.layers[index]
+  var compared = 0
+  for at, square in before.squares {
+    if cover.change(square, after.squares[at]) is not :not_compared { compared += 1 }
+  }
+
+  [
+    "Cover from survey {index} to survey {index + 1}, "
+      + "in the {compared.with_noun("square", "squares")} visible in both\n",
+    indented(change_map(site.frame, before, after)),
+    "\n",
+    indented(cover_table(cover.balances(before.squares, after.squares))),
+  ].join("")
+}
+
 // `names` has a name for each of the site's surveys.
 pub fn write(names: [Text], site: Site) -> Text {
   require names.size == site.layers.size
 
-  survey_list(names, site)
+  var sections: List<Text> = [survey_list(names, site)]
+  if site.layers.size > 1 { sections.push("{legend}\n") }
+  for index in 1..site.layers.size { sections.push(comparison(site, index)) }
+  sections.join("\n")
 }
