@@ -1,0 +1,38 @@
+import ./patches
+import ./sketch { squares_of }
+
+// Takes two maps of one row, and treats the first one's patches as the colonies.
+fn links_between(before: Str, after: Str) -> List<Link> {
+  earlier = patches.group(squares_of(before), before.size)
+  later = patches.group(squares_of(after), after.size)
+  find(earlier.patches.map(patch => patch.kind), earlier.patch_at, later)
+}
+
+// Returns pairs of a colony and the patch that keeps its name.
+fn names_kept(before: Str, after: Str) -> List<(Size, Size)> {
+  pass_names(by_strength(links_between(before, after))).of_colony
+    .map((colony, link) => (colony, link.patch))
+    .sorted()
+}
+
+test "links patches of one type that overlap" {
+  expect links_between("B.AAA.", "...AAA") == [Link { colony: 1, patch: 0, overlap: 2, square: 3 }]
+}
+
+test "being next to a colony, or on one of another type, isn't a link" {
+  expect links_between("AA..", each("..AA", "BB..", "aa..", "??AA")).is_empty()
+}
+
+test "the largest overlap keeps the name" {
+  expect names_kept("AAAA", "A.AA") == [(0, 1)]
+  expect names_kept("A.AA", "AAAA") == [(1, 0)]
+}
+
+test "a tie goes to the older colony, and then to the first patch" {
+  expect names_kept("A.A", "AAA") == [(0, 0)]
+  expect names_kept("AAA", "A.A") == [(0, 0)]
+}
+
+test "a colony that loses its largest part to another lives on in the rest" {
+  expect names_kept("AAAA.AAA", "A.AAAAAA") == [(0, 0), (1, 1)]
+}
