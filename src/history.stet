@@ -1,0 +1,166 @@
+// Follows each colony through the surveys of a site.
+import ./grid { Kind, Square }
+import ./links { Link, Succession }
+import ./patches { Grouping }
+import ./site { Site }
+import ./tally { Tally, View }
+
+pub type Status =
+  | first_seen  // Some of its ground couldn't be read before, so it may be older.
+  | settled     // All of its ground was seen without it in the survey before.
+  | broke_away
+  | present
+  | out_of_sight  // None of it was seen, but some of its ground is unreadable.
+  | absorbed
+  | disappeared
+
+// What a colony had to do with another. The last two are for when both keep their names.
+pub type Relation = split_from | split_off | merged_into | took_in | gave_part | took_part
+
+pub data Tie { relation: Relation, other: Size }
+
+pub data Entry { survey: Size, status: Status, tally: Tally, ties: List<Tie> }
+
+// `number` counts from 1 within its type, and `first` is the first square that it was seen on.
+pub data Colony { kind: Kind, number: Size, first: Size, entries: List<Entry> = [] }
+
+pub fn Colony.name(self) -> Text { "{Char(@kind)}{@number}" }
+
+fn Colony.has_ended(self) -> Bool {
+  @entries.last() is some(entry) and entry.status is :absorbed | :disappeared
+}
+
+// A colony is known by its index in `colonies`. `colony_at` has the colony that was on each square
+// when that square was last readable, which is how one is found again after it was out of sight.
+type Tracker {
+  colonies: List<Colony> = [],
+  last_number: Map<Kind, Size> = Map(),
+  colony_at: List<Size?>,
+}
+
+// Returns each patch's colony, and starts a colony for any patch that no name has passed to.
+fn Tracker.name_patches(edit self, later: Grouping, succession: Succession) -> List<Size> {
+  var named = List<Size>()
+  for index, patch in later.patches {
+    if succession.of_patch.get(index) is some(link) {
+      named.push(link.colony)
+      continue
+    }
+
+    edit number = @last_number.get_or_insert(patch.kind, 0)
+    number += 1
+    named.push(@colonies.size)
+    @colonies.push(Colony { kind: patch.kind, number, first: patch.first })
+  }
+
+  named
+}
+
+// Returns the colony that each absorbed one mostly went into. The strongest links come first.
+fn find_heirs(found: [Link], succession: Succession, named: [Size]) -> Map<Size, Size> {
+  var heirs = Map<Size, Size>()
+  for link in found {
+    if not succession.of_colony.has(link.colony) and not heirs.has(link.colony) {
+      heirs[link.colony] = named[link.patch]
+    }
+  }
+
+  heirs
+}
+
+// An unreadable square stays with its colony, or passes to that colony's heir.
+fn remember(
+  colony_at: [Size?],
+  squares: [Square],
+  later: Grouping,
+  named: [Size],
+  heirs: Map<Size, Size>,
+) -> List<Size?> {
+  List.filled_by(squares.size, at => {
+    if squares[at] is :unreadable {
+      colony = try colony_at[at]
+      heirs.get(colony) else colony
+    } else {
+      named[try later.patch_at[at]]
+    }
+  })
+}
+
+// Every link that didn't carry a name is part of a split or a merge. Returns each colony's ties.
+fn find_ties(found: [Link], succession: Succession, named: [Size]) -> Map<Size, List<Tie>> {
+  var ties = Map<Size, List<Tie>>()
+  for link in found {
+    (giver, taker) = (link.colony, named[link.patch])
+    if giver == taker { continue }
+
+    (giving, taking) = if not succession.of_patch.has(link.patch) {
+      (Relation.split_off, Relation.split_from)
+    } else if not succession.of_colony.has(giver) {
+      (Relation.merged_into, Relation.took_in)
+    } else {
+      (Relation.gave_part, Relation.took_part)
+    }
+
+    ties.get_or_insert(giver, []).push(Tie { relation: giving, other: taker })
+    ties.get_or_insert(taker, []).push(Tie { relation: taking, other: giver })
+  }
+
+  ties
+}
+
+// `has_ground` says whether the colony still has any squares, seen or remembered.
+fn status_of(is_new: Bool, counts: Tally, has_ties: Bool, has_ground: Bool) -> Status {
+  if is_new {
+    if has_ties { :broke_away } else if counts.revealed > 0 { :first_seen } else { :settled }
+  } else if counts.size > 0 {
+    :present
+  } else if has_ties {
+    :absorbed
+  } else if has_ground {
+    :out_of_sight
+  } else {
+    :disappeared
+  }
+}
+
+// Moves on from the survey that showed `before` to the one that shows `after`.
+fn Tracker.advance(edit self, survey: Size, before: [Square], after: [Square], width: Size) {
+  later = patches.group(after, width)
+  found = links.by_strength(links.find(@colonies.map(colony => colony.kind), @colony_at, later))
+  succession = links.pass_names(found)
+  named = @name_patches(later, succession)
+  colony_at = remember(@colony_at, after, later, named, find_heirs(found, succession, named))
+
+  ties = find_ties(found, succession, named)
+  tallies = tally.by_colony(
+    View { squares: before, colony_at: @colony_at },
+    View { squares: after, colony_at },
+    @colonies.size,
+  )
+  var has_ground = List.filled(@colonies.size, false)
+  for holder in colony_at {
+    if holder is some(colony) { has_ground[colony] = true }
+  }
+
+  for index, edit colony in @colonies {
+    if colony.has_ended() { continue }
+    status =
+      status_of(colony.entries.is_empty(), tallies[index], ties.has(index), has_ground[index])
+    own_ties = if ties.get(index) is some(list) { list.sorted_by(tie => tie.other) } else { [] }
+    colony.entries.push(Entry { survey, status, tally: tallies[index], ties: own_ties })
+  }
+
+  @colony_at = colony_at
+}
+
+// Returns the colonies in the order that they were found.
+pub fn follow(site: Site) -> List<Colony> {
+  unseen = List.filled(site.frame.area(), Square.unreadable)
+  var tracker = Tracker { colony_at: List.filled(site.frame.area(), none) }
+  for index, layer in site.layers {
+    before = if index == 0 { unseen[..] } else { site.layers[index - 1].squares[..] }
+    tracker.advance(index, before, layer.squares, site.frame.width)
+  }
+
+  tracker.colonies
+}

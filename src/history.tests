@@ -1,0 +1,60 @@
+import ./sketch { site_of }
+
+// Follows maps of one row, to which it adds the pins, and returns a line for each colony.
+fn stories(rows: [Str]) -> List<Text> {
+  maps: List<Text> = rows.map(row => "{row}.12")
+  colonies = follow(site_of(maps.map(map => map[..])))
+  colonies.map(colony => {
+    steps = colony.entries.map(entry => {
+      ties = entry.ties.map(tie => " {tie.relation.name} {colonies[tie.other].name()}")
+      "{entry.status.name}{ties.join("")}"
+    })
+
+    "{colony.name()}: {steps.join(", ")}"
+  })
+}
+
+test "colonies settle, carry on and disappear" {
+  expect stories(["AA..", ".AAB", "...B", "A..B"])
+    == ["A1: first_seen, present, disappeared", "B1: settled, present, present", "A2: settled"]
+}
+
+test "a colony that's overgrown by another type isn't linked to it" {
+  expect stories(["AA", "BB"]) == ["A1: first_seen, disappeared", "B1: settled"]
+}
+
+test "colonies split and merge" {
+  expect stories(["AAAA", "A.AA", "AAAA", "AAAA"]) == [
+    "A1: first_seen, present split_off A2, present took_in A2, present",
+    "A2: broke_away split_from A1, absorbed merged_into A1",
+  ]
+}
+
+test "part of one colony joins another" {
+  expect stories(["AAAA.AA", "AA.AAAA"])
+    == ["A1: first_seen, present gave_part A2", "A2: first_seen, present took_part A1"]
+}
+
+test "a hidden colony is found again under its own name" {
+  expect stories(["AA", "??", "??", ".A"])
+    == ["A1: first_seen, out_of_sight, out_of_sight, present"]
+  expect stories(["AAAA", "AA??", "..?A"]) == ["A1: first_seen, present, present"]
+}
+
+test "a colony has only disappeared once all of its ground has been seen without it" {
+  expect stories(["AAA", "A??", "..?", "?.."])
+    == ["A1: first_seen, present, out_of_sight, disappeared"]
+}
+
+test "coral on ground that was unreadable isn't called new" {
+  expect stories(["?..", "AA."]) == ["A1: first_seen"]
+}
+
+test "a colony beside a hidden one isn't taken for it" {
+  expect stories(["AA..", "??AA"]) == ["A1: first_seen, out_of_sight", "A2: settled"]
+}
+
+test "the hidden ground of a merged colony goes with it" {
+  expect stories(["AAA.AAA", "AAAAA??", "......A"])
+    == ["A1: first_seen, present took_in A2, present", "A2: first_seen, absorbed merged_into A1"]
+}
