@@ -36,3 +36,9 @@ pub fn Frame.index_of(self, point: Point) -> Size {
 
   (point.row - @top_left.row) * @width + point.column - @top_left.column
 }
+
+pub fn Frame.point_at(self, index: Size) -> Point {
+  require index < @area()
+
+  Point { row: @top_left.row + index / @width, column: @top_left.column + index % @width }
+}

@@ -4,6 +4,7 @@
 import cli
 import io
 import system
+import ./history
 import ./report
 import ./site
 import ./survey
@@ -46,7 +47,7 @@ fn run(options: Options) {
     }
   }
 
-  text = report.write(names, aligned)
+  text = report.write(names, aligned, history.follow(aligned))
   io.with_stdout(add => add(text)) catch e {
     fail Failure { trouble: :lost_output, message: "the report is incomplete: {e.text()}" }
   }

@@ -27,8 +27,25 @@ test "reports on two surveys" with scenarios {
           B       0       1     0    1
           all     3       1     1    3
 
+        Colony A1, found at row 1, column 2
+          survey  size  gained  lost  hidden  revealed
+               1     3       0     0       0         3  first seen
+               2     3       0     1       0         1  shrank by 1
+
+        Colony B1, found at row 3, column 3
+          survey  size  gained  lost  hidden  revealed
+               2     1       1     0       0         0  new
+
         """,
     }
+  })
+}
+
+test "one map needs no pins, and may have no coral" with scenarios {
+  with_tool(() => {
+    write_file("bare", "..\n.?\n")
+    expect run_command("bare")
+      == CommandResult { stdout: "Surveys\n  1  bare\n\nNo coral was seen.\n" }
   })
 }
 

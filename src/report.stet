@@ -2,6 +2,7 @@
 import unicode
 import ./cover { Balance, Change }
 import ./grid { Frame }
+import ./history { Colony, Entry, Relation }
 import ./site { Layer, Site }
 
 fn indented(text: Str) -> Text { text.lines().map(line => "  {line}\n").join("") }
@@ -82,12 +83,74 @@ fn comparison(site: Site, index: Size) -> Text {
   ].join("")
 }
 
+table wording(relation: Relation) -> Str {
+  :split_from  => "split from"
+  :split_off   => "split off"
+  :merged_into => "merged into"
+  :took_in     => "merged with"
+  :gave_part   => "passed a part to"
+  :took_part   => "joined a part of"
+}
+
+// Returns none where the entry's ties say it all.
+fn headline(entry: Entry) -> Text? {
+  net = entry.tally.gained - entry.tally.lost
+  match entry.status {
+    :first_seen => "first seen"
+    :settled => "new"
+    :out_of_sight => "out of sight"
+    :disappeared => "disappeared"
+    :broke_away | :absorbed => none
+    :present if net > 0 => "grew by {net}"
+    :present if net < 0 => "shrank by {-net}"
+    :present if entry.tally.gained > 0 => "gained as much as it lost"
+    :present => if entry.ties.is_empty() { "no change seen" } else { none }
+  }
+}
+
+fn describe(entry: Entry, colonies: [Colony]) -> Text {
+  var clauses = List<Text>()
+  if headline(entry) is some(text) { clauses.push(text) }
+  for relation, ties in entry.ties.group_by(tie => tie.relation) {
+    others = ties.map(tie => colonies[tie.other].name())
+    clauses.push("{wording(relation)} {others.join(", ")}")
+  }
+
+  clauses.join("; ")
+}
+
+fn colony_history(colony: Colony, colonies: [Colony], frame: Frame) -> Text {
+  var rows: List<List<Text>> = [["survey", "size", "gained", "lost", "hidden", "revealed"]]
+  for entry in colony.entries {
+    counts = entry.tally
+    numbers = [
+      entry.survey + 1,
+      counts.size,
+      counts.gained,
+      counts.lost,
+      counts.hidden,
+      counts.revealed,
+    ]
+    rows.push(numbers.map(number => "{number}") + [describe(entry, colonies)])
+  }
+
+  first = frame.point_at(colony.first)
+  "Colony {colony.name()}, found at row {first.row + 1}, column {first.column + 1}\n"
+    + indented(unicode.format_table(rows, [:right; 6]))
+}
+
 // `names` has a name for each of the site's surveys.
-pub fn write(names: [Text], site: Site) -> Text {
+pub fn write(names: [Text], site: Site, colonies: [Colony]) -> Text {
   require names.size == site.layers.size
 
   var sections: List<Text> = [survey_list(names, site)]
   if site.layers.size > 1 { sections.push("{legend}\n") }
   for index in 1..site.layers.size { sections.push(comparison(site, index)) }
+
+  if colonies.is_empty() { sections.push("No coral was seen.\n") }
+  for colony in colonies.sorted_by(colony => (colony.kind, colony.number)) {
+    sections.push(colony_history(colony, colonies, site.frame))
+  }
+
   sections.join("\n")
 }

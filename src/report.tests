@@ -4,3 +4,40 @@ test "the map has a mark for each change, and numbers rows as the first survey d
   site = site_of(["1AA.A?A.2", "BBBBBBBBB/1A.AB.?.2"])
   expect change_map(site.frame, site.layers[0], site.layers[1]) == "0  ?????????\n1  1A-+*??.2\n"
 }
+
+// Returns the words for one colony's entries.
+fn told(name: Str, maps: [Str]) -> List<Text> {
+  colonies = history.follow(site_of(maps))
+  colony = colonies.first_where(each_one => each_one.name() == name) else panic("no such colony")
+  colony.entries.map(entry => describe(entry, colonies))
+}
+
+test "words a colony's growth" {
+  expect told("A1", ["A...12", "AAA.12", ".AAA12", ".AA?12", ".A..12", ".?..12", "....12"]) == [
+    "first seen",
+    "grew by 2",
+    "gained as much as it lost",
+    "no change seen",
+    "shrank by 1",
+    "out of sight",
+    "disappeared",
+  ]
+}
+
+test "words splits and merges" {
+  maps: List<Str> = ["AAAAA.12", "A.A.A.12", "AAAAA.12"]
+  expect told("A1", maps)
+    == ["first seen", "shrank by 2; split off A2, A3", "grew by 2; merged with A2, A3"]
+  expect told("A3", maps) == ["split from A1", "merged into A1"]
+
+  traded: List<Str> = ["AAAA.AA.12", "AA.AAAA.12"]
+  expect told("A1", traded)[1] == "shrank by 1; passed a part to A2"
+  expect told("A2", traded)[1] == "grew by 1; joined a part of A1"
+}
+
+test "colonies are listed by type and number, and placed as in the first map" {
+  site = site_of(["12B", "...A/.12B"])
+  report = write(["a", "b"], site, history.follow(site))
+  expect report.lines().filter(line => line.starts_with("Colony"))
+    == ["Colony A1, found at row 0, column 3", "Colony B1, found at row 1, column 3"]
+}
