@@ -68,22 +68,43 @@ fn find_heirs(found: [Link], succession: Succession, named: [Size]) -> Map<Size,
   heirs
 }
 
-// An unreadable square stays with its colony, or passes to that colony's heir.
-fn remember(
-  colony_at: [Size?],
+// Returns the colony on each square of a new survey, given those in `seen` on its readable ones.
+// A colony's hidden squares go with the nearest part of it that was seen, by steps through those
+// squares, and with the oldest of several. Any that no part leads to stay, or pass to its heir.
+fn Tracker.remember(
+  self,
   squares: [Square],
-  later: Grouping,
-  named: [Size],
+  width: Size,
+  take seen: List<Size?>,
   heirs: Map<Size, Size>,
 ) -> List<Size?> {
-  List.filled_by(squares.size, at => {
-    if squares[at] is :unreadable {
-      colony = try colony_at[at]
-      heirs.get(colony) else colony
-    } else {
-      named[try later.patch_at[at]]
+  var reached = List<Size>()
+  for at, holder in @colony_at {
+    if holder is some(colony) and squares[at] == :coral(@colonies[colony].kind) { reached.push(at) }
+  }
+
+  reached.sort_by_int(at => seen[at] else panic("all coral is in a colony"))
+  var done = 0
+  while reached.get(done) is some(at) {
+    done += 1
+    for side in patches.neighbors(at, width, squares.size) {
+      next = side else continue
+      if squares[next] is :unreadable
+          and seen[next] is none
+          and @colony_at[next] == @colony_at[at] {
+        seen[next] = seen[at]
+        reached.push(next)
+      }
     }
-  })
+  }
+
+  for at, holder in @colony_at {
+    if squares[at] is :unreadable and seen[at] is none and holder is some(colony) {
+      seen[at] = heirs.get(colony) else colony
+    }
+  }
+
+  seen
 }
 
 // Every link that didn't carry a name is part of a split or a merge. Returns each colony's ties.
@@ -129,7 +150,8 @@ fn Tracker.advance(edit self, survey: Size, before: [Square], after: [Square], w
   found = links.by_strength(links.find(@colonies.map(colony => colony.kind), @colony_at, later))
   succession = links.pass_names(found)
   named = @name_patches(later, succession)
-  colony_at = remember(@colony_at, after, later, named, find_heirs(found, succession, named))
+  seen: List<Size?> = later.patch_at.map(patch => named[try patch])
+  colony_at = @remember(after, width, seen, find_heirs(found, succession, named))
 
   ties = find_ties(found, succession, named)
   tallies = tally.by_colony(

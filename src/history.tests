@@ -58,3 +58,13 @@ test "the hidden ground of a merged colony goes with it" {
   expect stories(["AAA.AAA", "AAAAA??", "......A"])
     == ["A1: first_seen, present took_in A2, present", "A2: first_seen, absorbed merged_into A1"]
 }
+
+test "hidden ground that no part of a merged colony leads to passes to its heir" {
+  expect stories(["AAA.AAA", "AAAAA.?", "......A"])
+    == ["A1: first_seen, present took_in A2, present", "A2: first_seen, absorbed merged_into A1"]
+}
+
+test "after a split, hidden ground goes with the nearest part" {
+  expect stories(["AAAAAAAA", "A????.AA", "AAAAA.AA"])
+    == ["A1: first_seen, present split_off A2, present", "A2: broke_away split_from A1, present"]
+}

@@ -99,7 +99,7 @@ spec fn only_adds(
 }
 
 // Returns the indexes of the squares that share a side with the one at `at`.
-fn neighbors(at: Size, width: Size, area: Size) -> [Size?; 4] {
+pub fn neighbors(at: Size, width: Size, area: Size) -> [Size?; 4] {
   require width > 0, at < area
   claim every side in result {
     if side is some(next) { next < area and touch(at, next, width) }
