@@ -1,4 +1,5 @@
 // Follows each colony through the surveys of a site.
+import ./doubt { HiddenJoins }
 import ./grid { Kind, Square }
 import ./links { Link, Succession }
 import ./patches { Grouping }
@@ -17,7 +18,8 @@ pub type Status =
 // What a colony had to do with another. The last two are for when both keep their names.
 pub type Relation = split_from | split_off | merged_into | took_in | gave_part | took_part
 
-pub data Tie { relation: Relation, other: Size }
+// A tie is in doubt if unreadable squares could join the parts that looked separate.
+pub data Tie { relation: Relation, other: Size, is_in_doubt: Bool }
 
 pub data Entry { survey: Size, status: Status, tally: Tally, ties: List<Tie> }
 
@@ -37,6 +39,8 @@ type Tracker {
   last_number: Map<Kind, Size> = Map(),
   colony_at: List<Size?>,
 }
+
+fn Tracker.kinds(self) -> List<Kind> { @colonies.map(colony => colony.kind) }
 
 // Returns each patch's colony, and starts a colony for any patch that no name has passed to.
 fn Tracker.name_patches(edit self, later: Grouping, succession: Succession) -> List<Size> {
@@ -108,22 +112,32 @@ fn Tracker.remember(
 }
 
 // Every link that didn't carry a name is part of a split or a merge. Returns each colony's ties.
-fn find_ties(found: [Link], succession: Succession, named: [Size]) -> Map<Size, List<Tie>> {
+fn find_ties(
+  found: [Link],
+  succession: Succession,
+  named: [Size],
+  take before: HiddenJoins,
+  take after: HiddenJoins,
+) -> Map<Size, List<Tie>> {
   var ties = Map<Size, List<Tie>>()
   for link in found {
     (giver, taker) = (link.colony, named[link.patch])
     if giver == taker { continue }
 
-    (giving, taking) = if not succession.of_patch.has(link.patch) {
-      (Relation.split_off, Relation.split_from)
-    } else if not succession.of_colony.has(giver) {
-      (Relation.merged_into, Relation.took_in)
-    } else {
+    is_split = succession.of_colony.has(giver)      // The giver lives on in another patch.
+    is_merge = succession.of_patch.has(link.patch)  // The taker was there already.
+    (giving, taking) = if is_split and is_merge {
       (Relation.gave_part, Relation.took_part)
+    } else if is_split {
+      (Relation.split_off, Relation.split_from)
+    } else {
+      (Relation.merged_into, Relation.took_in)
     }
 
-    ties.get_or_insert(giver, []).push(Tie { relation: giving, other: taker })
-    ties.get_or_insert(taker, []).push(Tie { relation: taking, other: giver })
+    is_in_doubt = (is_split and after.could_join(giver, taker))
+      or (is_merge and before.could_join(giver, taker))
+    ties.get_or_insert(giver, []).push(Tie { relation: giving, other: taker, is_in_doubt })
+    ties.get_or_insert(taker, []).push(Tie { relation: taking, other: giver, is_in_doubt })
   }
 
   ties
@@ -147,18 +161,23 @@ fn status_of(is_new: Bool, counts: Tally, has_ties: Bool, has_ground: Bool) -> S
 // Moves on from the survey that showed `before` to the one that shows `after`.
 fn Tracker.advance(edit self, survey: Size, before: [Square], after: [Square], width: Size) {
   later = patches.group(after, width)
-  found = links.by_strength(links.find(@colonies.map(colony => colony.kind), @colony_at, later))
+  found = links.by_strength(links.find(@kinds(), @colony_at, later))
   succession = links.pass_names(found)
   named = @name_patches(later, succession)
   seen: List<Size?> = later.patch_at.map(patch => named[try patch])
   colony_at = @remember(after, width, seen, find_heirs(found, succession, named))
 
-  ties = find_ties(found, succession, named)
-  tallies = tally.by_colony(
-    View { squares: before, colony_at: @colony_at },
-    View { squares: after, colony_at },
-    @colonies.size,
+  old_view = View { squares: before, colony_at: @colony_at }
+  new_view = View { squares: after, colony_at }
+  kinds = @kinds()
+  ties = find_ties(
+    found,
+    succession,
+    named,
+    HiddenJoins(old_view, width, kinds),
+    HiddenJoins(new_view, width, kinds),
   )
+  tallies = tally.by_colony(old_view, new_view, @colonies.size)
   var has_ground = List.filled(@colonies.size, false)
   for holder in colony_at {
     if holder is some(colony) { has_ground[colony] = true }

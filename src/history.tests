@@ -6,7 +6,10 @@ fn stories(rows: [Str]) -> List<Text> {
   colonies = follow(site_of(maps.map(map => map[..])))
   colonies.map(colony => {
     steps = colony.entries.map(entry => {
-      ties = entry.ties.map(tie => " {tie.relation.name} {colonies[tie.other].name()}")
+      ties = entry.ties.map(tie => {
+        " {tie.relation.name} {colonies[tie.other].name()}{if tie.is_in_doubt { "?" } else { "" }}"
+      })
+
       "{entry.status.name}{ties.join("")}"
     })
 
@@ -67,4 +70,16 @@ test "hidden ground that no part of a merged colony leads to passes to its heir"
 test "after a split, hidden ground goes with the nearest part" {
   expect stories(["AAAAAAAA", "A????.AA", "AAAAA.AA"])
     == ["A1: first_seen, present split_off A2, present", "A2: broke_away split_from A1, present"]
+}
+
+test "a split or a merge across unreadable squares is in doubt" {
+  expect stories(["AAAA", "A?AA", "AAAA"]) == [
+    "A1: first_seen, present split_off A2?, present took_in A2?",
+    "A2: broke_away split_from A1?, absorbed merged_into A1?",
+  ]
+}
+
+test "a gap that was seen leaves no doubt" {
+  expect stories(["AAAAA", "A?.AA", "AAAAA"])[1]
+    == "A2: broke_away split_from A1, absorbed merged_into A1"
 }

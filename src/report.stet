@@ -111,9 +111,10 @@ fn headline(entry: Entry) -> Text? {
 fn describe(entry: Entry, colonies: [Colony]) -> Text {
   var clauses = List<Text>()
   if headline(entry) is some(text) { clauses.push(text) }
-  for relation, ties in entry.ties.group_by(tie => tie.relation) {
+  for (relation, is_in_doubt), ties in entry.ties.group_by(tie => (tie.relation, tie.is_in_doubt)) {
     others = ties.map(tie => colonies[tie.other].name())
-    clauses.push("{wording(relation)} {others.join(", ")}")
+    hedge = if is_in_doubt { "may have " } else { "" }
+    clauses.push("{hedge}{wording(relation)} {others.join(", ")}")
   }
 
   clauses.join("; ")

@@ -35,6 +35,11 @@ test "words splits and merges" {
   expect told("A2", traded)[1] == "grew by 1; joined a part of A1"
 }
 
+test "says which splits are in doubt" {
+  expect told("A1", ["AAAAA.12", "A?A.A.12"])[1]
+    == "shrank by 1; may have split off A2; split off A3"
+}
+
 test "colonies are listed by type and number, and placed as in the first map" {
   site = site_of(["12B", "...A/.12B"])
   report = write(["a", "b"], site, history.follow(site))
