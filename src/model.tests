@@ -1,0 +1,186 @@
+// A slow, plain version of the colony histories, on sets of spots. It's written from README.md and
+// NOTES.md, and uses only the program's types.
+import ./history { Colony, Entry, Relation, Status, Tie }
+import ./tally { Tally }
+
+pub type Spot = (Int, Int)
+
+// What a diver wrote on each spot, in reading order: a letter, '.' or '?'.
+pub type Chart = Map<Spot, u8>
+
+type Body { letter: u8, ground: Set<Spot> }
+
+fn grown(spots: Set<Spot>, within: Set<Spot>) -> Set<Spot> {
+  var more = copy spots
+  for (row, column) in spots {
+    for next in [(row - 1, column), (row + 1, column), (row, column - 1), (row, column + 1)] {
+      if within.has(next) { more.add(next) }
+    }
+  }
+
+  more
+}
+
+// Counts the steps from one set to the other, or returns none if there's no way.
+fn distance(from: Set<Spot>, to: Set<Spot>, within: Set<Spot>) -> Int? {
+  var reached = copy from, steps = 0
+  while not reached.has_any(to) {
+    more = grown(reached, within)
+    if more.size == reached.size { return none }
+    reached = more
+    steps += 1
+  }
+
+  steps
+}
+
+fn marked(chart: Chart, mark: u8) -> Set<Spot> {
+  Set.of(chart.keys().filter(spot => chart[spot] == mark))
+}
+
+fn bodies_in(chart: Chart) -> List<Body> {
+  var bodies = List<Body>()
+  for spot, letter in chart {
+    if not letter.is_letter() or bodies.any(body => body.ground.has(spot)) { continue }
+    alike = marked(chart, letter)
+    var ground = Set.of([spot])
+    while grown(ground, alike).size > ground.size { ground = grown(ground, alike) }
+    bodies.push(Body { letter, ground })
+  }
+
+  bodies
+}
+
+fn overlap(one: Body, other: Body) -> Int {
+  if one.letter == other.letter { one.ground.intersection(other.ground).size } else { 0 }
+}
+
+// Returns the earlier colony whose name each patch takes.
+fn names_for(earlier: [Body], seen: [Body]) -> List<Int?> {
+  var names: List<Int?> = List.filled(seen.size, none)
+  loop {
+    var best = 0, pair = (0, 0)
+    for colony, body in earlier {
+      for patch, later in seen {
+        if names[patch] is none and not names.has(colony) and overlap(body, later) > best {
+          best = overlap(body, later)
+          pair = (colony, patch)
+        }
+      }
+    }
+
+    if best == 0 { return names }
+    names[pair.1] = pair.0
+  }
+}
+
+// Returns who gets a hidden spot of `earlier[colony]`. `seen` is what's visible of each colony now.
+fn keeper(spot: Spot, colony: Int, earlier: [Body], seen: [Body], chart: Chart) -> Int {
+  body = earlier[colony]
+  hidden = body.ground.intersection(marked(chart, '?'))
+  parts = List.filled_by(seen.size, index => index).filter(index => overlap(body, seen[index]) > 0)
+  near = parts.filter_map(part => {
+    (try distance(body.ground.intersection(seen[part].ground), Set.of([spot]), hidden), part)
+  })
+
+  if near.min() is some((_, part)) { return part }
+  if not seen[colony].ground.is_empty() { return colony }
+  parts.min_by(part => (-overlap(body, seen[part]), seen[part].ground.keys().min() else (0, 0)))
+    else colony
+}
+
+fn could_join(one: Body, other: Body, chart: Chart) -> Bool {
+  distance(one.ground, other.ground, marked(chart, one.letter).union(marked(chart, '?')))
+    is not none
+}
+
+fn tally_of(was: Body, now: Body, before: Chart, after: Chart) -> Tally {
+  had = was.ground.intersection(marked(before, now.letter))
+  has = now.ground.intersection(marked(after, now.letter))
+  Tally {
+    size: has.size,
+    gained: has.count(spot => before[spot] != '?' and before[spot] != now.letter),
+    lost: had.count(spot => after[spot] != '?' and after[spot] != now.letter),
+    hidden: had.count(spot => after[spot] == '?'),
+    revealed: has.count(spot => before[spot] == '?'),
+  }
+}
+
+pub fn histories(charts: [Chart], width: Int) -> List<Colony> {
+  var colonies = List<Colony>(), earlier = List<Body>()
+  var before = Map.of_pairs(charts[0].map((spot, _) => (spot, u8('?'))))
+  for survey, after in charts {
+    found = bodies_in(after)
+    var seen = earlier.map(body => Body { letter: body.letter, ground: Set() })
+    for patch, name in names_for(earlier, found) {
+      body = found[patch]
+      if name is some(colony) {
+        seen[colony] = body
+        continue
+      }
+
+      (row, column) = body.ground.keys().min() else panic("a patch has a square")
+      number = colonies.count(colony => colony.kind == body.letter) + 1
+      colonies.push(Colony { kind: body.letter, number, first: row * width + column })
+      earlier.push(Body { letter: body.letter, ground: Set() })
+      seen.push(body)
+    }
+
+    var now = copy seen
+    for colony, body in earlier {
+      for spot in body.ground.intersection(marked(after, '?')) {
+        now[keeper(spot, colony, earlier, seen, after)].ground.add(spot)
+      }
+    }
+
+    for me in 0..colonies.size {
+      is_new = colonies[me].entries.is_empty()
+      if not is_new and earlier[me].ground.is_empty() { continue }
+
+      var ties = List<Tie>()
+      for other in 0..colonies.size {
+        for (giver, taker) in [(me, other), (other, me)] {
+          if me == other or overlap(earlier[giver], seen[taker]) == 0 { continue }
+          lives_on = not seen[giver].ground.is_empty()
+          was_there = not earlier[taker].ground.is_empty()
+          relation: Relation = match (lives_on, was_there, me == giver) {
+            (false, _, true) => :merged_into
+            (false, _, false) => :took_in
+            (true, false, true) => :split_off
+            (true, false, false) => :split_from
+            (true, true, true) => :gave_part
+            (true, true, false) => :took_part
+          }
+
+          is_in_doubt = could_join(now[giver], now[taker], after)
+            or could_join(earlier[giver], earlier[taker], before)
+          ties.push(Tie { relation, other, is_in_doubt })
+        }
+      }
+
+      tally = tally_of(earlier[me], now[me], before, after)
+      status: Status = if ties.any(tie => tie.relation is :split_from) {
+        :broke_away
+      } else if ties.any(tie => tie.relation is :merged_into) {
+        :absorbed
+      } else if now[me].ground.is_empty() {
+        :disappeared
+      } else if tally.size == 0 {
+        :out_of_sight
+      } else if not is_new {
+        :present
+      } else if tally.gained == tally.size {
+        :settled
+      } else {
+        :first_seen
+      }
+
+      colonies[me].entries.push(Entry { survey, status, tally, ties })
+    }
+
+    earlier = now
+    before = after
+  }
+
+  colonies
+}
