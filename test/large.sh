@@ -1,0 +1,38 @@
+#!/bin/sh
+# Runs the built program, $PROGRAM, on maps of a million squares, and on a long series of surveys.
+set -eu
+
+# draw SIZE TEST prints a square map, with two pins above it, that has coral wherever TEST holds of
+# row r and column c.
+draw() {
+  awk -v size="$1" 'BEGIN {
+    printf "12"; for (c = 2; c < size; c++) printf "."; print ""
+    for (r = 0; r < size; r++) {
+      for (c = 0; c < size; c++) printf "%s", ('"$2"') ? "A" : "."
+      print ""
+    }
+  }'
+}
+
+expect_count() {
+  count=$(grep -cE -- "$2" out || true)
+  [ "$count" = "$1" ] || { echo "expected $1 lines like '$2', but got $count"; exit 1; }
+}
+
+# One colony breaks into 250,000, which then merge again.
+draw 1000 1 > solid
+draw 1000 'r % 2 == 0 && c % 2 == 0' > specks
+"$PROGRAM" solid specks solid > out
+expect_count 250000 '^Colony '
+expect_count 249999 ' split from A1$'
+expect_count 249999 ' merged into A1$'
+expect_count 1 '^  all +1000000 +0 +750000 +250000$'
+expect_count 1 '^  all +250000 +750000 +0 +1000000$'
+
+# 625 colonies settle and disappear, 100 times over.
+draw 50 'r % 2 == 0 && c % 2 == 0' > bloom
+draw 50 0 > bare
+set --
+while [ $# -lt 200 ]; do set -- "$@" bloom bare; done
+"$PROGRAM" "$@" > out
+expect_count 62500 ' disappeared$'
