@@ -8,12 +8,33 @@
 - **What if the pins don't quite agree?** Decided to refuse the map. A best fit that was one square
   out would show as growth along one edge of every colony, and as loss along the other.
 - **Is `a` the same coral as `A`?** Decided no, which allows 52 types.
+- **May a link skip a survey?** Decided yes, where the ground was unreadable in between: a colony
+  keeps its hidden squares, and is linked to coral of its type that's later seen on them. Gains and
+  losses are still counted only between one survey and the next.
 
 ## Rules that must always hold
 1. An unreadable square never counts as growth or loss.
 2. Colonies are linked only when they are the same type and overlap.
 3. For squares visible in both surveys, old cover plus gains minus losses equals new cover exactly.
-4. Maps are compared only with every shared pin on its own mark, and the way that a diver faced
-   never changes the result.
+4. Maps are compared only with every shared pin on its own mark, and the way that a later diver
+   faced never changes the result.
 5. Touching letters of one type are one colony, and every coral square is in exactly one colony.
 6. No colony is said to have disappeared while some of its ground is still unreadable.
+
+## Other rules
+- A square that goes from one type to another is a loss for the first and a gain for the second. The
+  `all` row adds up the types, so it counts both.
+- A gain goes to the colony that has the square now, and a loss to the one that had it. Squares that
+  pass between colonies in a split or a merge are neither.
+- Names are passed on from the largest overlap down, counting a colony's hidden squares. A tie goes
+  to the older colony, and then to the part that comes first in reading order.
+- A name is never used again. Coral that returns where a colony disappeared is a new colony.
+- After a split or a merge, a colony's hidden squares go with the nearest part of it that was seen,
+  by steps through those squares, and with the oldest of several. Any that no part leads to stay with
+  the colony, or if it merged, go to the one that it overlapped most.
+- A pin is compared only with the survey just before, so its digit can be used again after a gap.
+- Ground above or left of the first map has rows and columns of 0 and below.
+- A map of changes covers the smallest rectangle that holds all the maps, and shows the later
+  survey's pins.
+- Blank lines, spaces at the end of a line and a byte-order mark are ignored.
+- A single map needs no pins, and gives just its colonies.
