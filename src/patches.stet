@@ -129,7 +129,6 @@ fn flood(squares: [Square], width: Size, edit patch_at: List<Size?>, first: Size
   patch_at[first] = patch
   var waiting: List<Size> = [first]
   while waiting.pop() is some(at) {
-    invariant patch_at[first] == patch and only_adds(squares, before, patch_at, first, patch)
     invariant every w in waiting {
       w < squares.size and before[w] is none and patch_at[w] == patch
     }
@@ -145,7 +144,6 @@ fn flood(squares: [Square], width: Size, edit patch_at: List<Size?>, first: Size
       }
 
       invariant adds_one_piece(squares, width, before, patch_at, first)
-      invariant patch_at[at] == patch and before[at] is none
       invariant every other in 0..squares.size {
         if other != at and patch_at[other] is not none and not waiting.has(other) {
           has_spread(squares, width, patch_at, other)
@@ -175,7 +173,10 @@ pub fn group(squares: [Square], width: Size) -> Grouping {
 
   var patches = List<Patch>(), patch_at: List<Size?> = List.filled(squares.size, none)
   for first, square in squares {
+    // Between floods, every patch is whole.
     invariant patch_at.size == squares.size and is_settled(squares, width, patch_at, [])
+
+    // And each is in one piece.
     invariant are_connected(squares, width, patches, patch_at)
 
     if square is :coral(kind) and patch_at[first] is none {
