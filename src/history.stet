@@ -140,6 +140,8 @@ fn find_ties(
     ties.get_or_insert(taker, []).push(Tie { relation: taking, other: giver, is_in_doubt })
   }
 
+  for _, edit list in ties { list.sort_by(tie => (tie.other, Int(tie.relation))) }
+
   ties
 }
 
@@ -187,7 +189,7 @@ fn Tracker.advance(edit self, survey: Size, before: [Square], after: [Square], w
     if colony.has_ended() { continue }
     status =
       status_of(colony.entries.is_empty(), tallies[index], ties.has(index), has_ground[index])
-    own_ties = if ties.get(index) is some(list) { list.sorted_by(tie => tie.other) } else { [] }
+    own_ties = if ties.get(index) is some(list) { copy list } else { [] }
     colony.entries.push(Entry { survey, status, tally: tallies[index], ties: own_ties })
   }
 

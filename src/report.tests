@@ -46,3 +46,11 @@ test "colonies are listed by type and number, and placed as in the first map" {
   expect report.lines().filter(line => line.starts_with("Colony"))
     == ["Colony A1, found at row 0, column 3", "Colony B1, found at row 1, column 3"]
 }
+
+test "two colonies that swap parts are worded in the same order" {
+  maps: List<Str> = ["AAAAA/...../AAAAA/...../12...", "AAA.A/A...A/AA.AA/...../12..."]
+  expect told("A1", maps)[1]
+    == "gained as much as it lost; passed a part to A2; joined a part of A2"
+  expect told("A2", maps)[1]
+    == "gained as much as it lost; passed a part to A1; joined a part of A1"
+}
