@@ -1,12 +1,8 @@
 // A slow, plain version of the colony histories, on sets of spots. It's written from README.md and
 // NOTES.md, and uses only the program's types.
+import ./dives { Chart, Spot }
 import ./history { Colony, Entry, Relation, Status, Tie }
 import ./tally { Tally }
-
-pub type Spot = (Int, Int)
-
-// What a diver wrote on each spot, in reading order: a letter, '.' or '?'.
-pub type Chart = Map<Spot, u8>
 
 type Body { letter: u8, ground: Set<Spot> }
 
@@ -106,7 +102,7 @@ fn tally_of(was: Body, now: Body, before: Chart, after: Chart) -> Tally {
   }
 }
 
-pub fn histories(charts: [Chart], width: Int) -> List<Colony> {
+pub fn histories(charts: [Chart]) -> List<Colony> {
   var colonies = List<Colony>(), earlier = List<Body>()
   var before = Map.of_pairs(charts[0].map((spot, _) => (spot, u8('?'))))
   for survey, after in charts {
@@ -119,9 +115,10 @@ pub fn histories(charts: [Chart], width: Int) -> List<Colony> {
         continue
       }
 
-      (row, column) = body.ground.keys().min() else panic("a patch has a square")
+      first =
+        after.keys().find_where(spot => body.ground.has(spot)) else panic("a patch has a square")
       number = colonies.count(colony => colony.kind == body.letter) + 1
-      colonies.push(Colony { kind: body.letter, number, first: row * width + column })
+      colonies.push(Colony { kind: body.letter, number, first })
       earlier.push(Body { letter: body.letter, ground: Set() })
       seen.push(body)
     }
