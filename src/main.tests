@@ -1,5 +1,7 @@
 // These tests run the real main on a simulated machine.
 import server/scenarios { CommandResult, run_command, start_command, write_file }
+import ./dives
+import ./wording
 
 fn with_tool(scene: fn()) {
   scenarios.run(main, autostart: false, files: [("may", "1AA.\n.A?.\n...2\n")], scene)
@@ -38,6 +40,19 @@ test "reports on two surveys" with scenarios {
 
         """,
     }
+  })
+}
+
+test "every word of a random reef's report matches a plain version" (seed: u64) with scenarios {
+  series = dives.random_dives(seed, 3)
+  with_tool(() => {
+    for index, dive in series { write_file("map{index}", dive.file()) }
+    names: List<Text> = List.filled_by(series.size, index => "map{index}")
+    outcome = run_command(names.join(" "))
+    expect outcome.exit_code == 0 and outcome.stderr == ""
+
+    lines = outcome.stdout.lines().filter(line => not line.is_empty())
+    expect lines.map(line => line.words().list().join(" ")) == wording.report_lines(series)
   })
 }
 
