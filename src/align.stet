@@ -103,12 +103,26 @@ fn shared_pins(moving: Map<Pin, Point>, fixed: Map<Pin, Point>) -> List<SharedPi
   moving.filter_map((pin, from) => SharedPin { pin, from, to: try fixed.get(pin) })
 }
 
+spec fn count_shared(moving: Map<Pin, Point>, fixed: Map<Pin, Point>) -> Int {
+  moving.entry_list().count(entry => fixed.has(entry.key))
+}
+
+spec fn hits_marks(placement: Placement, moving: Map<Pin, Point>, fixed: Map<Pin, Point>) -> Bool {
+  every pin, from in moving {
+    if fixed.get(pin) is some(to) { lands(placement, from, to) }
+  }
+}
+
 // Returns how to lay the map with the `moving` pins on the map with the `fixed` ones.
 pub fn align(moving: Map<Pin, Point>, fixed: Map<Pin, Point>) -> Placement {
+  // A map is accepted only with two shared pins or more, each on its mark.
   claim if succeeds {
-    every pin, from in moving {
-      if fixed.get(pin) is some(to) { lands(result, from, to) }
-    }
+    count_shared(moving, fixed) >= 2 and hits_marks(result, moving, fixed)
+  }
+
+  // With that many, it's refused only if no turn and shift would do.
+  claim if fails and count_shared(moving, fixed) >= 2 {
+    every placement: Placement { not hits_marks(placement, moving, fixed) }
   }
 
   pins = shared_pins(moving, fixed)
