@@ -24,16 +24,21 @@ pub fn Placement.move(self, point: Point) -> Point {
   Point { row: row + @down, column: column + @right }
 }
 
-// `Placement.move` as the claims see it, in exact numbers.
-spec fn lands(placement: Placement, from: Point, to: Point) -> Bool {
+// The row and column that land on `to`. It's `Placement.move` backward, in exact numbers.
+pub spec fn source_of(placement: Placement, to: Point) -> (Int, Int) {
   row = to.row - placement.down
   column = to.column - placement.right
   match placement.turn {
-    :unturned => from.row == row and from.column == column
-    :quarter => from.row == -column and from.column == row
-    :half => from.row == -row and from.column == -column
-    :three_quarter => from.row == column and from.column == -row
+    :unturned => (row, column)
+    :quarter => (-column, row)
+    :half => (-row, -column)
+    :three_quarter => (column, -row)
   }
+}
+
+pub spec fn lands(placement: Placement, from: Point, to: Point) -> Bool {
+  (row, column) = source_of(placement, to)
+  from.row == row and from.column == column
 }
 
 // A pin that both maps have: where it is on the map to be placed, and where it has to land.
@@ -103,11 +108,15 @@ fn shared_pins(moving: Map<Pin, Point>, fixed: Map<Pin, Point>) -> List<SharedPi
   moving.filter_map((pin, from) => SharedPin { pin, from, to: try fixed.get(pin) })
 }
 
-spec fn count_shared(moving: Map<Pin, Point>, fixed: Map<Pin, Point>) -> Int {
+pub spec fn count_shared(moving: Map<Pin, Point>, fixed: Map<Pin, Point>) -> Int {
   moving.entry_list().count(entry => fixed.has(entry.key))
 }
 
-spec fn hits_marks(placement: Placement, moving: Map<Pin, Point>, fixed: Map<Pin, Point>) -> Bool {
+pub spec fn hits_marks(
+  placement: Placement,
+  moving: Map<Pin, Point>,
+  fixed: Map<Pin, Point>,
+) -> Bool {
   every pin, from in moving {
     if fixed.get(pin) is some(to) { lands(placement, from, to) }
   }

@@ -16,8 +16,25 @@ pub data Grid { height: Size, width: Size, squares: List<Square> }
 // square of it, a row at a time, so one index is the same spot of reef in all of them.
 pub data Frame { top_left: Point, height: Size, width: Size }
 
+pub spec fn Frame.holds(self, point: Point) -> Bool {
+  0 <= point.row - @top_left.row < @height and 0 <= point.column - @top_left.column < @width
+}
+
+// How many of the frame's squares come before this point in reading order.
+pub spec fn Frame.offset(self, point: Point) -> Int {
+  claim if @holds(point) { 0 <= result < @height * @width }
+
+  (point.row - @top_left.row) * @width + point.column - @top_left.column
+}
+
+pub proof fn offsets_differ(frame: Frame, one: Point, other: Point) {
+  require frame.holds(one), frame.holds(other), one != other
+  claim frame.offset(one) != frame.offset(other)
+}
+
 pub fn Frame.around(points: [Point]) -> Frame {
   require points.size > 0
+  claim every point in points { result.holds(point) }
 
   var low = points[0], high = points[0]
   for point in points {
@@ -39,6 +56,7 @@ pub fn Frame.index_of(self, point: Point) -> Size {
 
 pub fn Frame.point_at(self, index: Size) -> Point {
   require index < @area()
+  claim @holds(result) and @offset(result) == index
 
   Point { row: @top_left.row + index / @width, column: @top_left.column + index % @width }
 }

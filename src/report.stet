@@ -9,7 +9,7 @@ fn indented(text: Str) -> Text { text.lines().map(line => "  {line}\n").join("")
 
 fn survey_list(names: [Text], site: Site) -> Text {
   rows = List.filled_by(names.size, index => {
-    turn = site.layers[index].turn
+    turn = site.layers[index].placement.turn
     note = if turn is :unturned { "" } else { "turned {turn.degrees} degrees clockwise to fit" }
     ["{index + 1}", names[index], note].filter(cell => not cell.is_empty())
   })

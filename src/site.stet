@@ -1,22 +1,70 @@
 // Lays a series of surveys on the same ground, facing the way that the first one does.
-import ./align { Mismatch, Placement, Turn }
+import ./align { Mismatch, Placement, count_shared, lands, source_of }
 import ./grid { Frame, Grid, Point, Square }
 import ./survey { Pin, Survey }
 
 // A survey in the site's frame. Ground that its map left out is unreadable.
-pub data Layer { turn: Turn, squares: List<Square>, pins: Map<Pin, Point> }
+pub data Layer { placement: Placement, squares: List<Square>, pins: Map<Pin, Point> }
 
 pub data Site { frame: Frame, layers: List<Layer> }
 
 // The survey at this index couldn't be aligned with the one before it.
 pub data Misaligned { index: Size, mismatch: Mismatch }
 
+// Each square of the map is where the placement puts it, and all other ground is unreadable.
+spec fn is_laid(map: Grid, placement: Placement, frame: Frame, squares: [Square]) -> Bool {
+  squares.size == frame.height * frame.width and every to: Point {
+    (row, column) = source_of(placement, to)
+    if 0 <= row < map.height and 0 <= column < map.width {
+      frame.holds(to) and map.squares.get(row * map.width + column) == squares[frame.offset(to)]
+    } else {
+      not frame.holds(to) or squares[frame.offset(to)] is :unreadable
+    }
+  }
+}
+
+// `moved` has the same pins, each where the placement puts it.
+spec fn are_moved(pins: Map<Pin, Point>, placement: Placement, moved: Map<Pin, Point>) -> Bool {
+  every pin: Pin {
+    match pins.get(pin) {
+      some(from) => moved.get(pin) is some(to) and lands(placement, from, to)
+      none => not moved.has(pin)
+    }
+  }
+}
+
+// Two maps share at least two pins, and as they're placed, agree on where each of those is.
+spec fn pins_meet(
+  earlier: Survey,
+  earlier_placement: Placement,
+  later: Survey,
+  placement: Placement,
+) -> Bool {
+  count_shared(later.pins, earlier.pins) >= 2 and every pin, from in later.pins {
+    every to: Point {
+      if earlier.pins.get(pin) is some(mark) {
+        lands(placement, from, to) == lands(earlier_placement, mark, to)
+      }
+    }
+  }
+}
+
 fn move_pins(pins: Map<Pin, Point>, placement: Placement) -> Map<Pin, Point> {
+  claim are_moved(pins, placement, result)
+
   Map.of_pairs(pins.map((pin, point) => (pin, placement.move(point))))
 }
 
 // Each map is aligned with the one before it, so pins can be lost and replaced over the years.
 fn place_all(surveys: [Survey]) -> List<Placement> {
+  require surveys.size > 0
+  claim if succeeds { result.size == surveys.size and result[0] == Placement {} }
+  claim if succeeds {
+    every i in 1..surveys.size {
+      pins_meet(surveys[i - 1], result[i - 1], surveys[i], result[i])
+    }
+  }
+
   var placements: List<Placement> = [Placement {}]
   for index in 1..surveys.size {
     fixed = move_pins(surveys[index - 1].pins, placements[index - 1])
@@ -24,17 +72,54 @@ fn place_all(surveys: [Survey]) -> List<Placement> {
       fail Misaligned { index, mismatch }
     }
 
+    proof count_same(
+      surveys[index].pins.entry_list(),
+      entry => fixed.has(entry.key),
+      entry => surveys[index - 1].pins.has(entry.key),
+    )
     placements.push(placement)
   }
 
   placements
 }
 
+// The same as `is_laid`, for the part of the map that comes before a row and a column.
+spec fn is_laid_up_to(
+  map: Grid,
+  placement: Placement,
+  frame: Frame,
+  squares: [Square],
+  end_row: Int,
+  end_column: Int,
+) -> Bool {
+  squares.size == frame.height * frame.width and every to: Point {
+    (row, column) = source_of(placement, to)
+    if 0 <= row <= end_row and 0 <= column < (if row == end_row { end_column } else { map.width }) {
+      frame.holds(to) and map.squares.get(row * map.width + column) == squares[frame.offset(to)]
+    } else {
+      not frame.holds(to) or squares[frame.offset(to)] is :unreadable
+    }
+  }
+}
+
 fn lay(map: Grid, placement: Placement, frame: Frame) -> List<Square> {
+  claim is_laid(map, placement, frame, result)
+
   var squares = List.filled(frame.area(), Square.unreadable)
-  for index, square in map.squares {
-    point = Point { row: index / map.width, column: index % map.width }
-    squares[frame.index_of(placement.move(point))] = square
+  for row in 0..map.height {
+    invariant is_laid_up_to(map, placement, frame, squares, row, 0)
+
+    for column in 0..map.width {
+      invariant is_laid_up_to(map, placement, frame, squares, row, column)
+
+      to = placement.move(Point { row, column })
+      squares[frame.index_of(to)] = map.squares[row * map.width + column]
+      prove every other: Point {
+        if frame.holds(other) and other != to { frame.offset(other) != frame.offset(to) }
+      } by {
+        grid.offsets_differ(frame, other, to)
+      }
+    }
   }
 
   squares
@@ -42,6 +127,29 @@ fn lay(map: Grid, placement: Placement, frame: Frame) -> List<Square> {
 
 pub fn assemble(surveys: [Survey]) -> Site {
   require surveys.size > 0
+
+  // The first map stays as it was drawn, and each other one lies where its pins say.
+  claim if succeeds {
+    result.layers.size == surveys.size and result.layers[0].placement == Placement {}
+  }
+
+  claim if succeeds {
+    every i in 1..surveys.size {
+      pins_meet(
+        surveys[i - 1],
+        result.layers[i - 1].placement,
+        surveys[i],
+        result.layers[i].placement,
+      )
+    }
+  }
+
+  claim if succeeds {
+    every i, layer in result.layers {
+      is_laid(surveys[i].grid, layer.placement, result.frame, layer.squares)
+        and are_moved(surveys[i].pins, layer.placement, layer.pins)
+    }
+  }
 
   placements = place_all(surveys)
   var corners = List<Point>()
@@ -53,7 +161,7 @@ pub fn assemble(surveys: [Survey]) -> Site {
 
   frame = Frame.around(corners)
   layers = List.filled_by(surveys.size, index => Layer {
-    turn: placements[index].turn,
+    placement: placements[index],
     squares: lay(surveys[index].grid, placements[index], frame),
     pins: move_pins(surveys[index].pins, placements[index]),
   })

@@ -1,3 +1,4 @@
+import ./align { Turn }
 import ./sketch { site_of, squares_of }
 
 test "a map is laid the same whichever way its diver faced" {
@@ -16,7 +17,7 @@ test "ground that a map leaves out is unreadable" {
 
 test "alignment carries on through pins that are lost and replaced" {
   site = site_of(["1A2/.B.", "31/BA/42", "4B3/.A."])
-  expect site.layers.map(layer => layer.turn) == [Turn.unturned, :three_quarter, :half]
+  expect site.layers.map(layer => layer.placement.turn) == [Turn.unturned, :three_quarter, :half]
   expect site.layers[2].squares == squares_of(".A./?B?")
 }
 
