@@ -9,14 +9,32 @@ pub data Tally { size: Int = 0, gained: Int = 0, lost: Int = 0, hidden: Int = 0,
 // A survey, with the colony that was last seen on each square.
 pub data View { squares: [Square], colony_at: [Size?] } where squares.size == colony_at.size
 
-// Counts the colony's squares in `view` that were readable in `other`, and held something else.
-spec fn count_differing(view: View, other: View, colony: Size, area: Int) -> Int {
-  range_list(0, min(area, min(view.squares.size, other.squares.size))).count(at => {
-    view.colony_at[at] == colony
+// Counts the squares before `end` on which `view` shows the colony, and that pass a test of what
+// `view` and `other` have there.
+spec fn count_seen(
+  view: View,
+  other: View,
+  colony: Int,
+  end: Int,
+  passes: fn(Square, Square) -> Bool,
+) -> Int {
+  range_list(0, min(end, min(view.squares.size, other.squares.size))).count(at => {
+    view.colony_at[at] is some(holder)
+      and holder == colony
       and view.squares[at] is :coral(_)
-      and other.squares[at] is not :unreadable
-      and other.squares[at] != view.squares[at]
+      and passes(view.squares[at], other.squares[at])
   })
+}
+
+spec fn differs(own: Square, other: Square) -> Bool { other is not :unreadable and other != own }
+
+// Each of the tally's numbers is the colony's true count, over the squares before `end`.
+pub spec fn is_exact(tally: Tally, before: View, after: View, colony: Int, end: Int) -> Bool {
+  tally.size == count_seen(after, before, colony, end, (_, _) => true)
+    and tally.gained == count_seen(after, before, colony, end, (now, was) => differs(now, was))
+    and tally.lost == count_seen(before, after, colony, end, (was, now) => differs(was, now))
+    and tally.hidden == count_seen(before, after, colony, end, (_, now) => now is :unreadable)
+    and tally.revealed == count_seen(after, before, colony, end, (_, was) => was is :unreadable)
 }
 
 // Returns a tally for each colony. A gain goes to the colony that has the square now, and a loss to
@@ -24,18 +42,12 @@ spec fn count_differing(view: View, other: View, colony: Size, area: Int) -> Int
 pub fn by_colony(before: View, after: View, colony_count: Size) -> List<Tally> {
   require before.squares.size == after.squares.size
   claim result.size == colony_count
-  claim every colony, tally in result {
-    tally.gained == count_differing(after, before, colony, after.squares.size)
-      and tally.lost == count_differing(before, after, colony, after.squares.size)
-  }
+  claim every colony, tally in result { is_exact(tally, before, after, colony, after.squares.size) }
 
   var tallies = List.filled(colony_count, Tally {})
   for at in 0..after.squares.size {
     invariant tallies.size == colony_count
-    invariant every colony, tally in tallies {
-      tally.gained == count_differing(after, before, colony, at)
-        and tally.lost == count_differing(before, after, colony, at)
-    }
+    invariant every colony, tally in tallies { is_exact(tally, before, after, colony, at) }
 
     change = cover.change(before.squares[at], after.squares[at])
     if before.squares[at] is :coral(_) and before.colony_at[at] is some(colony) {
