@@ -32,17 +32,21 @@ spec fn count_visible(
   })
 }
 
-// A square that goes from one type to another is a loss for the first and a gain for the second.
+// Each of the four numbers is the true count. A square that goes from one type to another is a loss
+// for the first and a gain for the second.
+spec fn is_exact(b: Balance, before: [Square], after: [Square]) -> Bool {
+  own = Square.coral(b.kind)
+  b.old_cover == count_visible(before, after, (was, _) => was == own)
+    and b.new_cover == count_visible(before, after, (_, now) => now == own)
+    and b.gained == count_visible(before, after, (was, now) => was != own and now == own)
+    and b.lost == count_visible(before, after, (was, now) => was == own and now != own)
+}
+
 pub fn balance(before: [Square], after: [Square], kind: Kind) -> Balance {
   require before.size == after.size
   claim result.kind == kind
   claim result.old_cover + result.gained - result.lost == result.new_cover
-  claim result.old_cover == count_visible(before, after, (was, _) => was == :coral(kind))
-  claim result.new_cover == count_visible(before, after, (_, now) => now == :coral(kind))
-  claim result.gained
-    == count_visible(before, after, (was, now) => was != :coral(kind) and now == :coral(kind))
-  claim result.lost
-    == count_visible(before, after, (was, now) => was == :coral(kind) and now != :coral(kind))
+  claim is_exact(result, before, after)
 
   var total = Balance { kind, old_cover: 0, gained: 0, lost: 0, new_cover: 0 }
   for at in 0..before.size {
@@ -71,9 +75,25 @@ pub proof fn murk_changes_nothing(before: [Square], after: [Square], kind: Kind)
 // Returns a balance for each type that either survey shows, in the order of their letters.
 pub fn balances(before: [Square], after: [Square]) -> List<Balance> {
   require before.size == after.size
+  claim every b in result {
+    is_exact(b, before, after) and b.old_cover + b.gained - b.lost == b.new_cover
+  }
+
+  claim every kind: Kind {
+    result.any(b => b.kind == kind) == (before.has(:coral(kind)) or after.has(:coral(kind)))
+  }
+
+  claim every j in 0..result.size {
+    every i in 0..j { result[i].kind < result[j].kind }
+  }
 
   var kinds = Set<Kind>()
   for at in 0..before.size {
+    invariant every kind: Kind {
+      kinds.has(kind)
+        == any done in 0..at { before[done] == :coral(kind) or after[done] == :coral(kind) }
+    }
+
     if before[at] is :coral(kind) { kinds.add(kind) }
     if after[at] is :coral(kind) { kinds.add(kind) }
   }
