@@ -22,6 +22,18 @@ spec fn meet_at(
     and kinds[colony] == later.patches[patch].kind
 }
 
+// Counts the squares before `end` that a colony and a patch share.
+pub spec fn count_overlap(
+  colony_at: [Size?],
+  patch_at: [Size?],
+  colony: Size,
+  patch: Size,
+  end: Int,
+) -> Int {
+  range_list(0, min(end, min(colony_at.size, patch_at.size)))
+    .count(at => { colony_at[at] == colony and patch_at[at] == patch })
+}
+
 // `kinds` has each colony's type, and `colony_at` has the colony last seen on each square.
 pub fn find(kinds: [Kind], colony_at: [Size?], later: Grouping) -> List<Link> {
   require colony_at.size == later.patch_at.size
@@ -35,6 +47,13 @@ pub fn find(kinds: [Kind], colony_at: [Size?], later: Grouping) -> List<Link> {
         and meet_at(kinds, colony_at, later, colony, patch, square) {
       any link in result { link.colony == colony and link.patch == patch }
     }
+  }
+
+  // A colony and a patch have just one link, which counts all the squares that they share.
+  claim result.all_distinct(link => (link.colony, link.patch))
+  claim every link in result {
+    link.overlap
+      == count_overlap(colony_at, later.patch_at, link.colony, link.patch, colony_at.size)
   }
 
   var links = Map<(Size, Size), Link>()
@@ -53,6 +72,15 @@ pub fn find(kinds: [Kind], colony_at: [Size?], later: Grouping) -> List<Link> {
       }
     }
 
+    invariant every colony in 0..kinds.size {
+      every patch in 0..later.patches.size {
+        if kinds[colony] == later.patches[patch].kind {
+          (links.get((colony, patch))?.overlap else 0)
+            == count_overlap(colony_at, later.patch_at, colony, patch, square)
+        }
+      }
+    }
+
     colony = colony_at[square] else continue
     patch = later.patch_at[square] else continue
     if kinds[colony] != later.patches[patch].kind { continue }
@@ -68,12 +96,27 @@ pub fn find(kinds: [Kind], colony_at: [Size?], later: Grouping) -> List<Link> {
 pub data Succession { of_colony: Map<Size, Link>, of_patch: Map<Size, Link> }
 
 // The largest overlap comes first, then the older colony, then the patch that is read first.
+pub spec fn is_stronger(one: Link, other: Link) -> Bool {
+  if one.overlap != other.overlap { return one.overlap > other.overlap }
+  if one.colony != other.colony { one.colony < other.colony } else { one.patch < other.patch }
+}
+
+spec fn has_strongest_first(links: [Link]) -> Bool {
+  every j in 0..links.size {
+    every i in 0..j { not is_stronger(links[j], links[i]) }
+  }
+}
+
 pub fn by_strength(links: [Link]) -> List<Link> {
+  claim is_permutation(result, links) and has_strongest_first(result)
+
   links.sorted_by(link => (-link.overlap, link.colony, link.patch))
 }
 
 // Takes the links in order, and passes a name along each whose colony and patch are both free.
 pub fn pass_names(links: [Link]) -> Succession {
+  proved require has_strongest_first(links)
+
   // A name passes only along a link, and to just one patch.
   claim every patch, link in result.of_patch {
     links.has(link) and link.patch == patch and result.of_colony.get(link.colony) == link
@@ -88,8 +131,21 @@ pub fn pass_names(links: [Link]) -> Succession {
     result.of_colony.has(link.colony) or result.of_patch.has(link.patch)
   }
 
+  // A link carries a name, unless a stronger link of its colony or its patch does.
+  claim every link in links {
+    (result.of_colony.get(link.colony) is some(kept) and not is_stronger(link, kept))
+      or (result.of_patch.get(link.patch) is some(kept) and not is_stronger(link, kept))
+  }
+
   var of_colony = Map<Size, Link>(), of_patch = Map<Size, Link>()
-  for link in links {
+  for done, link in links {
+    invariant every _, kept in of_colony { links[..done].has(kept) }
+    invariant every _, kept in of_patch { links[..done].has(kept) }
+    invariant every taken in links[..done] {
+      (of_colony.get(taken.colony) is some(kept) and not is_stronger(taken, kept))
+        or (of_patch.get(taken.patch) is some(kept) and not is_stronger(taken, kept))
+    }
+
     if of_colony.has(link.colony) or of_patch.has(link.patch) { continue }
     of_colony[link.colony] = link
     of_patch[link.patch] = link
