@@ -1,4 +1,6 @@
 // Follows each colony through the surveys of a site.
+part history_rules, history_proofs
+
 import ./doubt { HiddenJoins }
 import ./grid { Kind, Square }
 import ./links { Link, Succession }
@@ -44,8 +46,40 @@ fn Tracker.kinds(self) -> List<Kind> { @colonies.map(colony => colony.kind) }
 
 // Returns each patch's colony, and starts a colony for any patch that no name has passed to.
 fn Tracker.name_patches(edit self, later: Grouping, succession: Succession) -> List<Size> {
+  proved require every patch, link in succession.of_patch {
+    patch < later.patches.size
+      and link.patch == patch
+      and succession.of_colony.get(link.colony) == link
+      and link.colony < @colonies.size
+      and @colonies[link.colony].kind == later.patches[patch].kind
+  }
+
+  claim @colony_at == old @colony_at and (old @colonies).is_prefix_of(@colonies)
+  claim are_named(result, later, succession, old @colonies.size)
+  claim every patch, colony in result {
+    colony < @colonies.size and @colonies[colony].kind == later.patches[patch].kind
+  }
+
+  spec known = @colonies
   var named = List<Size>()
   for index, patch in later.patches {
+    invariant named.size == index and known.is_prefix_of(@colonies)
+    invariant every done, colony in named {
+      colony < @colonies.size and @colonies[colony].kind == later.patches[done].kind
+    }
+
+    invariant every done, colony in named {
+      if succession.of_patch.get(done) is some(link) {
+        colony == link.colony
+      } else {
+        colony >= known.size
+      }
+    }
+
+    invariant every j in 0..named.size {
+      every i in 0..j { named[i] != named[j] }
+    }
+
     if succession.of_patch.get(index) is some(link) {
       named.push(link.colony)
       continue
@@ -62,6 +96,8 @@ fn Tracker.name_patches(edit self, later: Grouping, succession: Succession) -> L
 
 // Returns the colony that each absorbed one mostly went into. The strongest links come first.
 fn find_heirs(found: [Link], succession: Succession, named: [Size]) -> Map<Size, Size> {
+  claim are_heirs(result, found, succession, named)
+
   var heirs = Map<Size, Size>()
   for link in found {
     if not succession.of_colony.has(link.colony) and not heirs.has(link.colony) {
@@ -82,16 +118,40 @@ fn Tracker.remember(
   take seen: List<Size?>,
   heirs: Map<Size, Size>,
 ) -> List<Size?> {
+  proved require squares.size == @colony_at.size, seen.size == squares.size
+  proved require every at, square in squares { (square is :coral(_)) == (seen[at] is not none) }
+  claim result.size == squares.size
+  claim every at, square in squares {
+    if square is :unreadable and @colony_at[at] is some(colony) {
+      follows_a_part(self, squares, old seen, at, result[at])
+        or result[at] == (heirs.get(colony) else colony)
+    } else {
+      result[at] == (old seen)[at]
+    }
+  }
+
+  spec shown = seen
   var reached = List<Size>()
   for at, holder in @colony_at {
+    invariant every from in reached {
+      from < seen.size and follows_a_part(self, squares, shown, from, seen[from])
+    }
+
     if holder is some(colony) and squares[at] == :coral(@colonies[colony].kind) { reached.push(at) }
   }
 
   reached.sort_by_int(at => seen[at] else panic("all coral is in a colony"))
   var done = 0
   while reached.get(done) is some(at) {
+    invariant has_spread_from(self, squares, shown, seen, reached)
+
     done += 1
     for side in patches.neighbors(at, width, squares.size) {
+      invariant at < seen.size
+        and seen[at] is not none
+        and follows_a_part(self, squares, shown, at, seen[at])
+      invariant has_spread_from(self, squares, shown, seen, reached)
+
       next = side else continue
       if squares[next] is :unreadable
           and seen[next] is none
@@ -103,12 +163,67 @@ fn Tracker.remember(
   }
 
   for at, holder in @colony_at {
+    invariant seen.size == squares.size
+    invariant every other, square in squares {
+      if square is :unreadable and @colony_at[other] is some(colony) {
+        (seen[other] is not none and follows_a_part(self, squares, shown, other, seen[other]))
+          or if other < at {
+            seen[other] == (heirs.get(colony) else colony)
+          } else {
+            seen[other] is none
+          }
+      } else {
+        seen[other] == shown[other]
+      }
+    }
+
     if squares[at] is :unreadable and seen[at] is none and holder is some(colony) {
       seen[at] = heirs.get(colony) else colony
     }
   }
 
   seen
+}
+
+// The links to a new survey's patches, the colony that each patch is in, and the one on each
+// square.
+data Handover {
+  found: List<Link>,
+  succession: Succession,
+  named: List<Size>,
+  colony_at: List<Size?>,
+}
+
+// Puts the colonies on a new survey. The only change to the tracker is that new colonies are added.
+fn Tracker.hand_over(edit self, squares: [Square], width: Size) -> Handover {
+  require width > 0, squares.size == @colony_at.size
+  proved require every holder in @colony_at {
+    if holder is some(colony) { colony < @colonies.size }
+  }
+
+  claim @colony_at == old @colony_at and (old @colonies).is_prefix_of(@colonies)
+  claim fits_survey(@colonies, result.colony_at, squares)
+  claim is_true_ground(old self, View { squares, colony_at: result.colony_at }, width)
+
+  spec was = self
+  later = patches.group(squares, width)
+  found = links.by_strength(links.find(@kinds(), @colony_at, later))
+  succession = links.pass_names(found)
+  prove are_matched(was, squares, later, found, succession)
+  named = @name_patches(later, succession)
+  seen: List<Size?> = later.patch_at.map(patch => named[try patch])
+  heirs = find_heirs(found, succession, named)
+  colony_at = @remember(squares, width, seen, heirs)
+  proof {
+    now = View { squares, colony_at }
+    prove shows_names(now, later, named)
+    prove hands_on_hidden(was, now, heirs)
+    links_join_colonies(was, now, later, found, succession, named)
+    colonies_are_patches(now, width, later, succession, named, was.colonies.size)
+    ground_follows_links(was, now, later, found, succession, named, heirs)
+  }
+
+  Handover { found, succession, named, colony_at }
 }
 
 // Every link that didn't carry a name is part of a split or a merge. Returns each colony's ties.
@@ -162,13 +277,10 @@ fn status_of(is_new: Bool, counts: Tally, has_ties: Bool, has_ground: Bool) -> S
 
 // Moves on from the survey that showed `before` to the one that shows `after`.
 fn Tracker.advance(edit self, survey: Size, before: [Square], after: [Square], width: Size) {
-  later = patches.group(after, width)
-  found = links.by_strength(links.find(@kinds(), @colony_at, later))
-  succession = links.pass_names(found)
-  named = @name_patches(later, succession)
-  seen: List<Size?> = later.patch_at.map(patch => named[try patch])
-  colony_at = @remember(after, width, seen, find_heirs(found, succession, named))
+  proved require fits_survey(@colonies, @colony_at, before)
+  claim is_true_step(old self, self, after, width)
 
+  Handover { found, succession, named, colony_at } = @hand_over(after, width)
   old_view = View { squares: before, colony_at: @colony_at }
   new_view = View { squares: after, colony_at }
   kinds = @kinds()

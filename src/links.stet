@@ -113,23 +113,24 @@ pub fn by_strength(links: [Link]) -> List<Link> {
   links.sorted_by(link => (-link.overlap, link.colony, link.patch))
 }
 
+// A name passes only along a link, and to just one patch. No colony ends while a patch that it's
+// linked to gets a new name.
+pub spec fn passes_along(names: Succession, links: [Link]) -> Bool {
+  (every patch, link in names.of_patch {
+    links.has(link) and link.patch == patch and names.of_colony.get(link.colony) == link
+  })
+    and (every colony, link in names.of_colony {
+      link.colony == colony and names.of_patch.get(link.patch) == link
+    })
+    and every link in links {
+      names.of_colony.has(link.colony) or names.of_patch.has(link.patch)
+    }
+}
+
 // Takes the links in order, and passes a name along each whose colony and patch are both free.
 pub fn pass_names(links: [Link]) -> Succession {
   proved require has_strongest_first(links)
-
-  // A name passes only along a link, and to just one patch.
-  claim every patch, link in result.of_patch {
-    links.has(link) and link.patch == patch and result.of_colony.get(link.colony) == link
-  }
-
-  claim every colony, link in result.of_colony {
-    link.colony == colony and result.of_patch.get(link.patch) == link
-  }
-
-  // No colony ends while a patch that it's linked to gets a new name.
-  claim every link in links {
-    result.of_colony.has(link.colony) or result.of_patch.has(link.patch)
-  }
+  claim passes_along(result, links)
 
   // A link carries a name, unless a stronger link of its colony or its patch does.
   claim every link in links {

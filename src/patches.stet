@@ -27,14 +27,14 @@ pub spec fn covers(grouping: Grouping, squares: [Square]) -> Bool {
 }
 
 // All the letters of the same type that touch the square at `at` are in its patch.
-spec fn has_spread(squares: [Square], width: Int, patch_at: [Size?], at: Int) -> Bool {
+pub spec fn has_spread(squares: [Square], width: Int, patch_at: [Size?], at: Int) -> Bool {
   every other in 0..squares.size {
     if touch(at, other, width) and squares[other] == squares[at] { patch_at[other] == patch_at[at] }
   }
 }
 
 // `cut` sorts the squares into two sides, without parting any touching letters of one type.
-spec fn is_clean_cut(cut: [Bool], squares: [Square], width: Int) -> Bool {
+pub spec fn is_clean_cut(cut: [Bool], squares: [Square], width: Int) -> Bool {
   cut.size == squares.size and every a in 0..squares.size {
     every b in 0..squares.size {
       if touch(a, b, width) and squares[a] == squares[b] { cut[a] == cut[b] }
@@ -60,7 +60,12 @@ spec fn adds_one_piece(
 }
 
 // No clean cut parts a square from the first one of its patch.
-spec fn are_connected(squares: [Square], width: Int, patches: [Patch], patch_at: [Size?]) -> Bool {
+pub spec fn are_connected(
+  squares: [Square],
+  width: Int,
+  patches: [Patch],
+  patch_at: [Size?],
+) -> Bool {
   every cut: [Bool] {
     if is_clean_cut(cut, squares, width) {
       every at in 0..squares.size {

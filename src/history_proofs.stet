@@ -1,0 +1,196 @@
+// The facts that history.stet's helpers pass to each other, and the lemmas that lead from those to
+// history_rules.stet.
+part of history
+
+// `found` has the links from the tracker's colonies to the patches, and `succession` passes names
+// along them.
+spec fn are_matched(
+  was: Tracker,
+  squares: [Square],
+  later: Grouping,
+  found: [Link],
+  succession: Succession,
+) -> Bool {
+  patches.covers(later, squares)
+    and was.colony_at.size == squares.size
+    and (every link in found {
+      link.square < squares.size
+        and link.colony < was.colonies.size
+        and was.colony_at[link.square] == link.colony
+        and later.patch_at[link.square] == link.patch
+        and squares[link.square] == :coral(was.colonies[link.colony].kind)
+    })
+    and (every at, square in squares {
+      if was.colony_at[at] is some(colony)
+          and colony < was.colonies.size
+          and square == :coral(was.colonies[colony].kind) {
+        any link in found { link.colony == colony and later.patch_at[at] == link.patch }
+      }
+    })
+    and links.passes_along(succession, found)
+}
+
+// Each patch has the name that passed to it, or else a new one, and no two have the same.
+spec fn are_named(named: [Size], later: Grouping, succession: Succession, known: Int) -> Bool {
+  named.size == later.patches.size
+    and (every patch, colony in named {
+      if succession.of_patch.get(patch) is some(link) {
+        colony == link.colony
+      } else {
+        colony >= known
+      }
+    })
+    and every j in 0..named.size {
+      every i in 0..j { named[i] != named[j] }
+    }
+}
+
+// The colonies that are linked, but lost their names, each have an heir that they're linked to.
+spec fn are_heirs(
+  heirs: Map<Size, Size>,
+  found: [Link],
+  succession: Succession,
+  named: [Size],
+) -> Bool {
+  (every link in found {
+    succession.of_colony.has(link.colony) or heirs.has(link.colony)
+  })
+    and every colony, heir in heirs {
+      any link in found { link.colony == colony and named.get(link.patch) == heir }
+    }
+}
+
+// Each readable square is in the colony that its patch was named as.
+spec fn shows_names(now: View, later: Grouping, named: [Size]) -> Bool {
+  later.patch_at.size == now.squares.size and every at, square in now.squares {
+    if square is not :unreadable {
+      match later.patch_at[at] {
+        some(patch) => patch < named.size and now.colony_at[at] == named[patch]
+        none => now.colony_at[at] is none
+      }
+    }
+  }
+}
+
+// The square at `at` has gone with a part of its colony that was seen.
+spec fn follows_a_part(
+  tracker: Tracker,
+  squares: [Square],
+  seen: [Size?],
+  at: Int,
+  taker: Size?,
+) -> Bool {
+  0 <= at < tracker.colony_at.size
+    and tracker.colony_at[at] is some(giver)
+    and giver < tracker.colonies.size
+    and any from in 0..min(tracker.colony_at.size, min(squares.size, seen.size)) {
+      tracker.colony_at[from] == giver
+        and squares[from] == :coral(tracker.colonies[giver].kind)
+        and seen[from] == taker
+    }
+}
+
+// Only hidden squares have changed since `shown`. They, and all that were reached, follow a part.
+spec fn has_spread_from(
+  tracker: Tracker,
+  squares: [Square],
+  shown: [Size?],
+  seen: [Size?],
+  reached: [Size],
+) -> Bool {
+  seen.size == squares.size
+    and shown.size == squares.size
+    and (every at in reached {
+      at < seen.size
+        and seen[at] is not none
+        and follows_a_part(tracker, squares, shown, at, seen[at])
+    })
+    and every at, square in squares {
+      seen[at] == shown[at]
+        or (square is :unreadable and follows_a_part(tracker, squares, shown, at, seen[at]))
+    }
+}
+
+// Each hidden square has gone with a part of its colony, or to its heir, or has stayed.
+spec fn hands_on_hidden(was: Tracker, now: View, heirs: Map<Size, Size>) -> Bool {
+  was.colony_at.size == now.squares.size and every at, square in now.squares {
+    if square is :unreadable {
+      match was.colony_at[at] {
+        some(giver) => now.colony_at[at] is some(taker)
+          and (is_linked(was, now, giver, taker) or taker == (heirs.get(giver) else giver))
+        none => now.colony_at[at] is none
+      }
+    }
+  }
+}
+
+// The links to patches are just the links between colonies.
+spec fn are_the_links(found: [Link], named: [Size], was: Tracker, now: View) -> Bool {
+  (every link in found {
+    link.patch < named.size and is_linked(was, now, link.colony, named[link.patch])
+  })
+    and every giver: Size {
+      every taker: Size {
+        if is_linked(was, now, giver, taker) {
+          any link in found { link.colony == giver and named.get(link.patch) == taker }
+        }
+      }
+    }
+}
+
+proof fn links_join_colonies(
+  was: Tracker,
+  now: View,
+  later: Grouping,
+  found: [Link],
+  succession: Succession,
+  named: [Size],
+) {
+  require are_matched(was, now.squares, later, found, succession), shows_names(now, later, named)
+  claim are_the_links(found, named, was, now)
+
+  prove every link in found {
+    link.patch < named.size and overlap_at(was, now, link.colony, named[link.patch], link.square)
+  }
+}
+
+proof fn colonies_are_patches(
+  now: View,
+  width: Size,
+  later: Grouping,
+  succession: Succession,
+  named: [Size],
+  known: Int,
+) {
+  require width > 0, patches.covers(later, now.squares)
+  require patches.are_connected(now.squares, width, later.patches, later.patch_at)
+  require every at, square in now.squares {
+    if square is :coral(_) { patches.has_spread(now.squares, width, later.patch_at, at) }
+  }
+
+  require are_named(named, later, succession, known), shows_names(now, later, named)
+  claim joins_touching(now, width)
+  claim joins_only_touching(now, width)
+}
+
+proof fn ground_follows_links(
+  was: Tracker,
+  now: View,
+  later: Grouping,
+  found: [Link],
+  succession: Succession,
+  named: [Size],
+  heirs: Map<Size, Size>,
+) {
+  require are_the_links(found, named, was, now), links.passes_along(succession, found)
+  require are_named(named, later, succession, was.colonies.size), shows_names(now, later, named)
+  require are_heirs(heirs, found, succession, named), hands_on_hidden(was, now, heirs)
+  claim keeps_hidden_ground(was, now)
+  claim keeps_names_by_overlap(was, now)
+
+  prove every colony, _ in succession.of_colony { is_linked(was, now, colony, colony) }
+  prove every colony, heir in heirs { is_linked(was, now, colony, heir) }
+  prove every colony: Size {
+    if survives(was, now, colony) { succession.of_colony.has(colony) or heirs.has(colony) }
+  }
+}

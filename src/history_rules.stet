@@ -1,0 +1,104 @@
+// What the claims in history.stet say, in terms of the squares that each colony has. `was` is the
+// tracker before a survey, and `now` is that survey with the colonies put on it.
+part of history
+
+// Whether the survey shows coral of this colony on the square at `at`.
+spec fn shows(now: View, colony: Int, at: Int) -> Bool {
+  0 <= at < now.squares.size
+    and now.squares[at] is :coral(_)
+    and now.colony_at[at] is some(holder)
+    and holder == colony
+}
+
+// The giver had the square at `at`, and the taker is seen on it now, with the giver's type.
+spec fn overlap_at(was: Tracker, now: View, giver: Int, taker: Int, at: Int) -> Bool {
+  shows(now, taker, at)
+    and at < was.colony_at.size
+    and was.colony_at[at] is some(holder)
+    and holder == giver
+    and giver < was.colonies.size
+    and now.squares[at] == :coral(was.colonies[giver].kind)
+}
+
+// Two colonies are of one type and overlap. One that carries on is linked to itself.
+spec fn is_linked(was: Tracker, now: View, giver: Int, taker: Int) -> Bool {
+  any at in 0..now.squares.size { overlap_at(was, now, giver, taker, at) }
+}
+
+// Some of the colony's ground shows its type.
+spec fn survives(was: Tracker, now: View, colony: Int) -> Bool {
+  any taker: Size { is_linked(was, now, colony, taker) }
+}
+
+// Each square of coral is in a colony of its own type, and sand is in none.
+spec fn fits_survey(colonies: [Colony], colony_at: [Size?], squares: [Square]) -> Bool {
+  colony_at.size == squares.size and every at, square in squares {
+    match colony_at[at] {
+      some(colony) => colony < colonies.size
+        and (square is :unreadable or square == :coral(colonies[colony].kind))
+      none => square is not :coral(_)
+    }
+  }
+}
+
+// Touching letters of one type are in one colony.
+spec fn joins_touching(now: View, width: Size) -> Bool {
+  width > 0 and every at, square in now.squares {
+    if square is :coral(_) { patches.has_spread(now.squares, width, now.colony_at, at) }
+  }
+}
+
+// What's seen of each colony is in one piece.
+spec fn joins_only_touching(now: View, width: Size) -> Bool {
+  width > 0 and every cut: [Bool] {
+    if patches.is_clean_cut(cut, now.squares, width) {
+      every a in 0..now.squares.size {
+        every b in 0..now.squares.size {
+          if now.squares[a] is :coral(_)
+              and now.squares[b] is :coral(_)
+              and now.colony_at[a] == now.colony_at[b] {
+            cut[a] == cut[b]
+          }
+        }
+      }
+    }
+  }
+}
+
+// An unreadable square is neither given up nor newly taken. It goes to a colony that its holder is
+// linked to, or stays where it is if there's none.
+spec fn keeps_hidden_ground(was: Tracker, now: View) -> Bool {
+  was.colony_at.size == now.squares.size and every at, square in now.squares {
+    if square is :unreadable {
+      match was.colony_at[at] {
+        some(giver) => now.colony_at[at] is some(taker)
+          and (is_linked(was, now, giver, taker)
+            or (taker == giver and not survives(was, now, giver)))
+        none => now.colony_at[at] is none
+      }
+    }
+  }
+}
+
+// A colony that was known is only seen where its coral overlaps its own ground.
+spec fn keeps_names_by_overlap(was: Tracker, now: View) -> Bool {
+  every colony in 0..was.colonies.size {
+    every at in 0..now.squares.size {
+      if shows(now, colony, at) { is_linked(was, now, colony, colony) }
+    }
+  }
+}
+
+spec fn is_true_ground(was: Tracker, now: View, width: Size) -> Bool {
+  joins_touching(now, width)
+    and joins_only_touching(now, width)
+    and keeps_hidden_ground(was, now)
+    and keeps_names_by_overlap(was, now)
+}
+
+// All that holds of one step, from the tracker `was` to `next`, over a survey that shows `after`.
+spec fn is_true_step(was: Tracker, next: Tracker, after: [Square], width: Size) -> Bool {
+  if not fits_survey(next.colonies, next.colony_at, after) { return false }
+  now = View { squares: after, colony_at: next.colony_at }
+  is_true_ground(was, now, width)
+}
