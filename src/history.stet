@@ -54,7 +54,7 @@ fn Tracker.name_patches(edit self, later: Grouping, succession: Succession) -> L
       and @colonies[link.colony].kind == later.patches[patch].kind
   }
 
-  claim @colony_at == old @colony_at and (old @colonies).is_prefix_of(@colonies)
+  claim @colony_at == old @colony_at and only_adds(old @colonies, @colonies)
   claim are_named(result, later, succession, old @colonies.size)
   claim every patch, colony in result {
     colony < @colonies.size and @colonies[colony].kind == later.patches[patch].kind
@@ -63,7 +63,7 @@ fn Tracker.name_patches(edit self, later: Grouping, succession: Succession) -> L
   spec known = @colonies
   var named = List<Size>()
   for index, patch in later.patches {
-    invariant named.size == index and known.is_prefix_of(@colonies)
+    invariant named.size == index and only_adds(known, @colonies)
     invariant every done, colony in named {
       colony < @colonies.size and @colonies[colony].kind == later.patches[done].kind
     }
@@ -201,9 +201,9 @@ fn Tracker.hand_over(edit self, squares: [Square], width: Size) -> Handover {
     if holder is some(colony) { colony < @colonies.size }
   }
 
-  claim @colony_at == old @colony_at and (old @colonies).is_prefix_of(@colonies)
+  claim @colony_at == old @colony_at and only_adds(old @colonies, @colonies)
   claim fits_survey(@colonies, result.colony_at, squares)
-  claim is_true_ground(old self, View { squares, colony_at: result.colony_at }, width)
+  claim is_true_handover(result, old self, squares, width)
 
   spec was = self
   later = patches.group(squares, width)
@@ -233,9 +233,17 @@ fn find_ties(
   named: [Size],
   take before: HiddenJoins,
   take after: HiddenJoins,
+  was: ProofOnly<Tracker>,
+  now: ProofOnly<View>,
 ) -> Map<Size, List<Tie>> {
+  proved require are_the_links(found, named, was, now)
+  proved require tells_survivors(found, succession, named, was, now)
+  claim every colony: Size { are_true_ties(was, now, colony, ties_of(result, colony)) }
+
   var ties = Map<Size, List<Tie>>()
-  for link in found {
+  for done, link in found {
+    invariant tells_links(ties, found[..done], named, was, now)
+
     (giver, taker) = (link.colony, named[link.patch])
     if giver == taker { continue }
 
@@ -255,10 +263,10 @@ fn find_ties(
     ties.get_or_insert(taker, []).push(Tie { relation: taking, other: giver, is_in_doubt })
   }
 
-  for _, edit list in ties { list.sort_by(tie => (tie.other, Int(tie.relation))) }
-
   ties
 }
+
+fn in_order(ties: [Tie]) -> List<Tie> { ties.sorted_by(tie => (tie.other, Int(tie.relation))) }
 
 // `has_ground` says whether the colony still has any squares, seen or remembered.
 fn status_of(is_new: Bool, counts: Tally, has_ties: Bool, has_ground: Bool) -> Status {
@@ -278,8 +286,9 @@ fn status_of(is_new: Bool, counts: Tally, has_ties: Bool, has_ground: Bool) -> S
 // Moves on from the survey that showed `before` to the one that shows `after`.
 fn Tracker.advance(edit self, survey: Size, before: [Square], after: [Square], width: Size) {
   proved require fits_survey(@colonies, @colony_at, before)
-  claim is_true_step(old self, self, after, width)
+  claim is_true_step(old self, self, survey, before, after, width)
 
+  spec was = self
   Handover { found, succession, named, colony_at } = @hand_over(after, width)
   old_view = View { squares: before, colony_at: @colony_at }
   new_view = View { squares: after, colony_at }
@@ -290,6 +299,8 @@ fn Tracker.advance(edit self, survey: Size, before: [Square], after: [Square], w
     named,
     HiddenJoins(old_view, width, kinds),
     HiddenJoins(new_view, width, kinds),
+    proof_only(was),
+    proof_only(new_view),
   )
   tallies = tally.by_colony(old_view, new_view, @colonies.size)
   var has_ground = List.filled(@colonies.size, false)
@@ -301,7 +312,8 @@ fn Tracker.advance(edit self, survey: Size, before: [Square], after: [Square], w
     if colony.has_ended() { continue }
     status =
       status_of(colony.entries.is_empty(), tallies[index], ties.has(index), has_ground[index])
-    own_ties = if ties.get(index) is some(list) { copy list } else { [] }
+    own_ties = if ties.get(index) is some(list) { in_order(list) } else { [] }
+    prove are_true_ties(was, new_view, index, own_ties)
     colony.entries.push(Entry { survey, status, tally: tallies[index], ties: own_ties })
   }
 

@@ -30,6 +30,12 @@ spec fn are_matched(
     and links.passes_along(succession, found)
 }
 
+// The only change from `known` is that there are more colonies, which have no entries yet.
+spec fn only_adds(known: [Colony], colonies: [Colony]) -> Bool {
+  known.is_prefix_of(colonies)
+    and every index in known.size..colonies.size { colonies[index].entries.is_empty() }
+}
+
 // Each patch has the name that passed to it, or else a new one, and no two have the same.
 spec fn are_named(named: [Size], later: Grouping, succession: Succession, known: Int) -> Bool {
   named.size == later.patches.size
@@ -138,6 +144,53 @@ spec fn are_the_links(found: [Link], named: [Size], was: Tracker, now: View) -> 
     }
 }
 
+// A colony's name passed on just if it's still seen, and a patch got an old name just if one passed
+// to it.
+spec fn tells_survivors(
+  found: [Link],
+  succession: Succession,
+  named: [Size],
+  was: Tracker,
+  now: View,
+) -> Bool {
+  every link in found {
+    link.patch < named.size
+      and succession.of_colony.has(link.colony) == is_seen(now, link.colony)
+      and succession.of_patch.has(link.patch) == (named[link.patch] < was.colonies.size)
+  }
+}
+
+spec fn is_true_handover(handover: Handover, was: Tracker, squares: [Square], width: Size) -> Bool {
+  Handover { found, succession, named, colony_at } = handover
+  if colony_at.size != squares.size { return false }
+  now = View { squares, colony_at }
+  is_true_ground(was, now, width)
+    and are_the_links(found, named, was, now)
+    and tells_survivors(found, succession, named, was, now)
+}
+
+spec fn ties_of(ties: Map<Size, List<Tie>>, colony: Size) -> [Tie] { ties.get(colony) else [] }
+
+// Each tie comes from a link, and each of the `told` links has a tie at both of its ends.
+spec fn tells_links(
+  ties: Map<Size, List<Tie>>,
+  told: [Link],
+  named: [Size],
+  was: Tracker,
+  now: View,
+) -> Bool {
+  (every colony: Size {
+    every tie in ties_of(ties, colony) { comes_from_link(was, now, colony, tie) }
+  })
+    and every link in told {
+      if named.get(link.patch) is some(taker) and taker != link.colony {
+        (giving, taking) = relations(was, now, link.colony, taker)
+        has_tie(ties_of(ties, link.colony), giving, taker)
+          and has_tie(ties_of(ties, taker), taking, link.colony)
+      }
+    }
+}
+
 proof fn links_join_colonies(
   was: Tracker,
   now: View,
@@ -187,6 +240,7 @@ proof fn ground_follows_links(
   require are_heirs(heirs, found, succession, named), hands_on_hidden(was, now, heirs)
   claim keeps_hidden_ground(was, now)
   claim keeps_names_by_overlap(was, now)
+  claim tells_survivors(found, succession, named, was, now)
 
   prove every colony, _ in succession.of_colony { is_linked(was, now, colony, colony) }
   prove every colony, heir in heirs { is_linked(was, now, colony, heir) }

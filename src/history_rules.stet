@@ -10,6 +10,10 @@ spec fn shows(now: View, colony: Int, at: Int) -> Bool {
     and holder == colony
 }
 
+spec fn is_seen(now: View, colony: Int) -> Bool {
+  any at in 0..now.squares.size { shows(now, colony, at) }
+}
+
 // The giver had the square at `at`, and the taker is seen on it now, with the giver's type.
 spec fn overlap_at(was: Tracker, now: View, giver: Int, taker: Int, at: Int) -> Bool {
   shows(now, taker, at)
@@ -96,9 +100,82 @@ spec fn is_true_ground(was: Tracker, now: View, width: Size) -> Bool {
     and keeps_names_by_overlap(was, now)
 }
 
-// All that holds of one step, from the tracker `was` to `next`, over a survey that shows `after`.
-spec fn is_true_step(was: Tracker, next: Tracker, after: [Square], width: Size) -> Bool {
-  if not fits_survey(next.colonies, next.colony_at, after) { return false }
+// What a link between two colonies is called by the giver, and by the taker.
+spec fn relations(was: Tracker, now: View, giver: Int, taker: Int) -> (Relation, Relation) {
+  if not is_seen(now, giver) { return (:merged_into, :took_in) }
+  if taker < was.colonies.size { (:gave_part, :took_part) } else { (:split_off, :split_from) }
+}
+
+spec fn has_tie(ties: [Tie], relation: Relation, other: Int) -> Bool {
+  any tie in ties { tie.relation == relation and tie.other == other }
+}
+
+spec fn comes_from_link(was: Tracker, now: View, colony: Int, tie: Tie) -> Bool {
+  other = tie.other
+  gives =
+    is_linked(was, now, colony, other) and tie.relation == relations(was, now, colony, other).0
+  takes =
+    is_linked(was, now, other, colony) and tie.relation == relations(was, now, other, colony).1
+  other != colony and (gives or takes)
+}
+
+// Each split or merge comes from a link, and each link with another colony is told as one.
+spec fn are_true_ties(was: Tracker, now: View, colony: Int, ties: [Tie]) -> Bool {
+  (every tie in ties { comes_from_link(was, now, colony, tie) })
+    and (every taker: Size {
+      if taker != colony and is_linked(was, now, colony, taker) {
+        has_tie(ties, relations(was, now, colony, taker).0, taker)
+      }
+    })
+    and every giver: Size {
+      if giver != colony and is_linked(was, now, giver, colony) {
+        has_tie(ties, relations(was, now, giver, colony).1, giver)
+      }
+    }
+}
+
+spec fn is_true_entry(was: Tracker, before: View, now: View, colony: Int, entry: Entry) -> Bool {
+  tally.is_exact(entry.tally, before, now, colony, now.squares.size)
+    and are_true_ties(was, now, colony, entry.ties)
+}
+
+// A colony that had ended is left alone. Each other one gets one more entry, which is true.
+spec fn adds_true_entries(
+  was: Tracker,
+  before: View,
+  now: View,
+  survey: Int,
+  colonies: [Colony],
+) -> Bool {
+  colonies.size >= was.colonies.size and every index, colony in colonies {
+    earlier = was.colonies.get(index) else Colony { ..colony, entries: [] }
+    if earlier.has_ended() {
+      colony == earlier
+    } else {
+      (colony.kind, colony.number, colony.first) == (earlier.kind, earlier.number, earlier.first)
+        and colony.entries.last() is some(entry)
+        and colony.entries == earlier.entries + [entry]
+        and entry.survey == survey
+        and is_true_entry(was, before, now, index, entry)
+    }
+  }
+}
+
+// All that holds of one step, from the tracker `was` to `next`. `before` and `after` are what the
+// earlier survey and this one show.
+spec fn is_true_step(
+  was: Tracker,
+  next: Tracker,
+  survey: Int,
+  before: [Square],
+  after: [Square],
+  width: Size,
+) -> Bool {
+  if was.colony_at.size != before.size or not fits_survey(next.colonies, next.colony_at, after) {
+    return false
+  }
+
+  earlier = View { squares: before, colony_at: was.colony_at }
   now = View { squares: after, colony_at: next.colony_at }
-  is_true_ground(was, now, width)
+  is_true_ground(was, now, width) and adds_true_entries(was, earlier, now, survey, next.colonies)
 }
