@@ -60,10 +60,13 @@ fn Tracker.name_patches(edit self, later: Grouping, succession: Succession) -> L
     colony < @colonies.size and @colonies[colony].kind == later.patches[patch].kind
   }
 
+  claim start_at_patches(@colonies, old @colonies.size, result, later)
+
   spec known = @colonies
   var named = List<Size>()
   for index, patch in later.patches {
     invariant named.size == index and only_adds(known, @colonies)
+    invariant start_at_patches(@colonies, known.size, named, later)
     invariant every done, colony in named {
       colony < @colonies.size and @colonies[colony].kind == later.patches[done].kind
     }
@@ -204,6 +207,7 @@ fn Tracker.hand_over(edit self, squares: [Square], width: Size) -> Handover {
   claim @colony_at == old @colony_at and only_adds(old @colonies, @colonies)
   claim fits_survey(@colonies, result.colony_at, squares)
   claim is_true_handover(result, old self, squares, width)
+  claim finds_new_colonies(old self, View { squares, colony_at: result.colony_at }, @colonies)
 
   spec was = self
   later = patches.group(squares, width)
@@ -239,6 +243,7 @@ fn find_ties(
   proved require are_the_links(found, named, was, now)
   proved require tells_survivors(found, succession, named, was, now)
   claim every colony: Size { are_true_ties(was, now, colony, ties_of(result, colony)) }
+  claim every _, list in result { not list.is_empty() }
 
   var ties = Map<Size, List<Tie>>()
   for done, link in found {
@@ -268,6 +273,19 @@ fn find_ties(
 
 fn in_order(ties: [Tie]) -> List<Tie> { ties.sorted_by(tie => (tie.other, Int(tie.relation))) }
 
+// Returns whether each colony has any squares.
+fn find_holders(colony_at: [Size?], colony_count: Size) -> List<Bool> {
+  claim result.size == colony_count
+  claim every colony, has_ground in result { has_ground == holds_ground(colony_at, colony) }
+
+  var has_ground = List.filled(colony_count, false)
+  for holder in colony_at {
+    if holder is some(colony) { has_ground[colony] = true }
+  }
+
+  has_ground
+}
+
 // `has_ground` says whether the colony still has any squares, seen or remembered.
 fn status_of(is_new: Bool, counts: Tally, has_ties: Bool, has_ground: Bool) -> Status {
   if is_new {
@@ -285,7 +303,7 @@ fn status_of(is_new: Bool, counts: Tally, has_ties: Bool, has_ground: Bool) -> S
 
 // Moves on from the survey that showed `before` to the one that shows `after`.
 fn Tracker.advance(edit self, survey: Size, before: [Square], after: [Square], width: Size) {
-  proved require fits_survey(@colonies, @colony_at, before)
+  proved require fits_survey(@colonies, @colony_at, before), lives_on_its_ground(self)
   claim is_true_step(old self, self, survey, before, after, width)
 
   spec was = self
@@ -303,17 +321,31 @@ fn Tracker.advance(edit self, survey: Size, before: [Square], after: [Square], w
     proof_only(new_view),
   )
   tallies = tally.by_colony(old_view, new_view, @colonies.size)
-  var has_ground = List.filled(@colonies.size, false)
-  for holder in colony_at {
-    if holder is some(colony) { has_ground[colony] = true }
-  }
-
+  has_ground = find_holders(colony_at, @colonies.size)
+  proof ended_colonies_stay_away(was, new_view)
+  spec all_named = @colonies
   for index, edit colony in @colonies {
+    invariant @colonies.size == all_named.size
+    invariant every other in index..@colonies.size { @colonies[other] == all_named[other] }
+    invariant every done in 0..index {
+      is_updated(was, old_view, new_view, survey, done, @colonies[done])
+        and @colonies[done].has_ended() != has_ground[done]
+    }
+
     if colony.has_ended() { continue }
     status =
       status_of(colony.entries.is_empty(), tallies[index], ties.has(index), has_ground[index])
     own_ties = if ties.get(index) is some(list) { in_order(list) } else { [] }
-    prove are_true_ties(was, new_view, index, own_ties)
+    proof totals_settle_status(
+      was,
+      old_view,
+      new_view,
+      all_named,
+      index,
+      tallies[index],
+      own_ties,
+      status,
+    )
     colony.entries.push(Entry { survey, status, tally: tallies[index], ties: own_ties })
   }
 

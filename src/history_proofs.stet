@@ -51,6 +51,15 @@ spec fn are_named(named: [Size], later: Grouping, succession: Succession, known:
     }
 }
 
+// Each new colony was made for a patch, and has its first square.
+spec fn start_at_patches(colonies: [Colony], known: Size, named: [Size], later: Grouping) -> Bool {
+  every colony in known..colonies.size {
+    any patch in 0..min(named.size, later.patches.size) {
+      named[patch] == colony and colonies[colony].first == later.patches[patch].first
+    }
+  }
+}
+
 // The colonies that are linked, but lost their names, each have an heir that they're linked to.
 spec fn are_heirs(
   heirs: Map<Size, Size>,
@@ -246,5 +255,51 @@ proof fn ground_follows_links(
   prove every colony, heir in heirs { is_linked(was, now, colony, heir) }
   prove every colony: Size {
     if survives(was, now, colony) { succession.of_colony.has(colony) or heirs.has(colony) }
+  }
+}
+
+// `status_of` only looks at a few totals, but they're enough.
+proof fn totals_settle_status(
+  was: Tracker,
+  before: View,
+  now: View,
+  colonies: [Colony],
+  colony: Size,
+  counts: Tally,
+  ties: [Tie],
+  status: Status,
+) {
+  require before.colony_at == was.colony_at,
+    fits_survey(was.colonies, was.colony_at, before.squares)
+  require only_adds(was.colonies, colonies), fits_survey(colonies, now.colony_at, now.squares)
+  require keeps_hidden_ground(was, now), keeps_names_by_overlap(was, now)
+  require colony < colonies.size, colony < was.colonies.size or is_seen(now, colony)
+  require tally.is_exact(counts, before, now, colony, now.squares.size)
+  require are_true_ties(was, now, colony, ties)
+  require status == status_of(
+    colony >= was.colonies.size,
+    counts,
+    ties.size > 0,
+    holds_ground(now.colony_at, colony),
+  )
+  claim is_true_status(was, before.squares, now, colony, colonies[colony].kind, status)
+  claim (status is :absorbed | :disappeared) != holds_ground(now.colony_at, colony)
+
+  prove (counts.size > 0) == is_seen(now, colony)
+  prove (counts.revealed > 0) == any at in 0..now.squares.size {
+    shows(now, colony, at) and before.squares[at] is :unreadable
+  }
+
+  prove if ties.size > 0 { comes_from_link(was, now, colony, ties[0]) }
+}
+
+proof fn ended_colonies_stay_away(was: Tracker, now: View) {
+  require lives_on_its_ground(was), keeps_hidden_ground(was, now), keeps_names_by_overlap(was, now)
+  require every at, square in now.squares {
+    if square is :sand { now.colony_at[at] is none }
+  }
+
+  claim every index, colony in was.colonies {
+    if colony.has_ended() { not holds_ground(now.colony_at, index) }
   }
 }

@@ -14,6 +14,11 @@ spec fn is_seen(now: View, colony: Int) -> Bool {
   any at in 0..now.squares.size { shows(now, colony, at) }
 }
 
+// The colony has some squares, seen or hidden.
+spec fn holds_ground(colony_at: [Size?], colony: Int) -> Bool {
+  any holder in colony_at { holder is some(index) and index == colony }
+}
+
 // The giver had the square at `at`, and the taker is seen on it now, with the giver's type.
 spec fn overlap_at(was: Tracker, now: View, giver: Int, taker: Int, at: Int) -> Bool {
   shows(now, taker, at)
@@ -134,30 +139,71 @@ spec fn are_true_ties(was: Tracker, now: View, colony: Int, ties: [Tie]) -> Bool
     }
 }
 
-spec fn is_true_entry(was: Tracker, before: View, now: View, colony: Int, entry: Entry) -> Bool {
-  tally.is_exact(entry.tally, before, now, colony, now.squares.size)
-    and are_true_ties(was, now, colony, entry.ties)
+// All of the colony's ground could be read in `squares`, and had no coral of this type.
+spec fn is_seen_without(squares: [Square], colony_at: [Size?], colony: Int, kind: Kind) -> Bool {
+  every at, holder in colony_at {
+    if holder is some(index) and index == colony {
+      at < squares.size and squares[at] is not :unreadable and squares[at] != :coral(kind)
+    }
+  }
 }
 
-// A colony that had ended is left alone. Each other one gets one more entry, which is true.
-spec fn adds_true_entries(
+// What each status means. No two of them can be true at once.
+spec fn is_true_status(
+  was: Tracker,
+  before: [Square],
+  now: View,
+  colony: Int,
+  kind: Kind,
+  status: Status,
+) -> Bool {
+  is_new = colony >= was.colonies.size
+  has_parent = any giver: Size { is_linked(was, now, giver, colony) }
+  was_absent = is_seen_without(before, now.colony_at, colony, kind)
+  is_absent = is_seen_without(now.squares, was.colony_at, colony, kind)
+  match status {
+    :first_seen => is_new and not has_parent and not was_absent
+    :settled => is_new and not has_parent and was_absent
+    :broke_away => is_new and has_parent
+    :present => is_linked(was, now, colony, colony)
+    :absorbed => survives(was, now, colony) and not holds_ground(now.colony_at, colony)
+    :out_of_sight => not is_new and not survives(was, now, colony) and not is_absent
+    :disappeared => not is_new and is_absent
+  }
+}
+
+// A colony that had ended is left alone. Any other gets one more entry, which is true.
+spec fn is_updated(
   was: Tracker,
   before: View,
   now: View,
   survey: Int,
-  colonies: [Colony],
+  index: Int,
+  colony: Colony,
 ) -> Bool {
-  colonies.size >= was.colonies.size and every index, colony in colonies {
-    earlier = was.colonies.get(index) else Colony { ..colony, entries: [] }
-    if earlier.has_ended() {
-      colony == earlier
-    } else {
-      (colony.kind, colony.number, colony.first) == (earlier.kind, earlier.number, earlier.first)
-        and colony.entries.last() is some(entry)
-        and colony.entries == earlier.entries + [entry]
-        and entry.survey == survey
-        and is_true_entry(was, before, now, index, entry)
-    }
+  earlier = was.colonies.get(index) else Colony { ..colony, entries: [] }
+  if earlier.has_ended() { return colony == earlier }
+  (colony.kind, colony.number, colony.first) == (earlier.kind, earlier.number, earlier.first)
+    and colony.entries.last() is some(entry)
+    and colony.entries == earlier.entries + [entry]
+    and entry.survey == survey
+    and tally.is_exact(entry.tally, before, now, index, now.squares.size)
+    and are_true_ties(was, now, index, entry.ties)
+    and is_true_status(was, before.squares, now, index, colony.kind, entry.status)
+}
+
+// Each new colony is seen, and starts at its `first` square.
+spec fn finds_new_colonies(was: Tracker, now: View, colonies: [Colony]) -> Bool {
+  every colony in was.colonies.size..colonies.size {
+    first = colonies[colony].first
+    shows(now, colony, first) and every at in 0..first { not shows(now, colony, at) }
+  }
+}
+
+// Every colony has a history, which has ended just if the colony has no ground.
+spec fn lives_on_its_ground(tracker: Tracker) -> Bool {
+  every index, colony in tracker.colonies {
+    not colony.entries.is_empty() and colony.has_ended() != holds_ground(tracker.colony_at, index)
   }
 }
 
@@ -177,5 +223,11 @@ spec fn is_true_step(
 
   earlier = View { squares: before, colony_at: was.colony_at }
   now = View { squares: after, colony_at: next.colony_at }
-  is_true_ground(was, now, width) and adds_true_entries(was, earlier, now, survey, next.colonies)
+  is_true_ground(was, now, width)
+    and next.colonies.size >= was.colonies.size
+    and (every index, colony in next.colonies {
+      is_updated(was, earlier, now, survey, index, colony)
+    })
+    and finds_new_colonies(was, now, next.colonies)
+    and lives_on_its_ground(next)
 }

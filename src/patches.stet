@@ -26,6 +26,15 @@ pub spec fn covers(grouping: Grouping, squares: [Square]) -> Bool {
   }
 }
 
+// Each patch's `first` is one of its squares, and none comes earlier.
+pub spec fn has_first_squares(patches: [Patch], patch_at: [Size?]) -> Bool {
+  every index, patch in patches {
+    patch.first < patch_at.size
+      and patch_at[patch.first] == index
+      and every at in 0..patch.first { patch_at[at] != index }
+  }
+}
+
 // All the letters of the same type that touch the square at `at` are in its patch.
 pub spec fn has_spread(squares: [Square], width: Int, patch_at: [Size?], at: Int) -> Bool {
   every other in 0..squares.size {
@@ -170,7 +179,7 @@ fn flood(squares: [Square], width: Size, edit patch_at: List<Size?>, first: Size
 // The patches come in the reading order of their first squares.
 pub fn group(squares: [Square], width: Size) -> Grouping {
   require width > 0
-  claim covers(result, squares)
+  claim covers(result, squares) and has_first_squares(result.patches, result.patch_at)
   claim are_connected(squares, width, result.patches, result.patch_at)
   claim every at, square in squares {
     if square is :coral(_) { has_spread(squares, width, result.patch_at, at) }
@@ -183,6 +192,15 @@ pub fn group(squares: [Square], width: Size) -> Grouping {
 
     // And each is in one piece.
     invariant are_connected(squares, width, patches, patch_at)
+
+    invariant has_first_squares(patches, patch_at)
+    invariant every at in 0..first {
+      if squares[at] is :coral(_) { patch_at[at] is not none }
+    }
+
+    invariant every holder in patch_at {
+      if holder is some(patch) { patch < patches.size }
+    }
 
     if square is :coral(kind) and patch_at[first] is none {
       flood(squares, width, edit patch_at, first, patches.size)
