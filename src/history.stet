@@ -5,7 +5,7 @@ import ./doubt { HiddenJoins }
 import ./grid { Kind, Square }
 import ./links { Link, Succession }
 import ./patches { Grouping }
-import ./site { Site }
+import ./site { Layer, Site }
 import ./tally { Tally, View }
 
 pub type Status =
@@ -41,6 +41,8 @@ type Tracker {
   last_number: Map<Kind, Size> = Map(),
   colony_at: List<Size?>,
 }
+  claim have_own_names(@colonies)
+  claim every colony in @colonies { colony.number <= (@last_number.get(colony.kind) else 0) }
 
 fn Tracker.kinds(self) -> List<Kind> { @colonies.map(colony => colony.kind) }
 
@@ -306,6 +308,13 @@ fn Tracker.advance(edit self, survey: Size, before: [Square], after: [Square], w
   proved require fits_survey(@colonies, @colony_at, before), lives_on_its_ground(self)
   claim is_true_step(old self, self, survey, before, after, width)
 
+  // No colony is said to have disappeared while some of its ground is unreadable.
+  claim every at, holder in old @colony_at {
+    if holder is some(index) and after[at] is :unreadable {
+      @colonies[index].entries.last() is some(entry) and entry.status is not :disappeared
+    }
+  }
+
   spec was = self
   Handover { found, succession, named, colony_at } = @hand_over(after, width)
   old_view = View { squares: before, colony_at: @colony_at }
@@ -354,11 +363,34 @@ fn Tracker.advance(edit self, survey: Size, before: [Square], after: [Square], w
 
 // Returns the colonies in the order that they were found.
 pub fn follow(site: Site) -> List<Colony> {
+  spec nothing_read = List.filled(site.frame.area(), Square.unreadable)
+  claim any run: Run {
+    is_true_run(run.stages, site.layers, site.frame.width, nothing_read)
+      and (every count, stage in run.stages { holds_last_readings(stage, site.layers, count) })
+      and result == run.stages[site.layers.size].colonies
+  }
+
+  claim have_own_names(result)
+
   unseen = List.filled(site.frame.area(), Square.unreadable)
   var tracker = Tracker { colony_at: List.filled(site.frame.area(), none) }
+  spec var run = Run { stages: [tracker] }
   for index, layer in site.layers {
+    invariant is_true_run(run.stages, site.layers[..index], site.frame.width, unseen)
+    invariant identical(run.stages[index], tracker)
+    invariant every count, stage in run.stages { holds_last_readings(stage, site.layers, count) }
+
     before = if index == 0 { unseen[..] } else { site.layers[index - 1].squares[..] }
     tracker.advance(index, before, layer.squares, site.frame.width)
+    proof readings_carry_on(
+      run.stages[index],
+      tracker,
+      site.layers,
+      index,
+      before,
+      site.frame.width,
+    )
+    spec run = Run { stages: run.stages + [tracker] }
   }
 
   tracker.colonies

@@ -303,3 +303,16 @@ proof fn ended_colonies_stay_away(was: Tracker, now: View) {
     if colony.has_ended() { not holds_ground(now.colony_at, index) }
   }
 }
+
+proof fn readings_carry_on(
+  was: Tracker,
+  next: Tracker,
+  layers: [Layer],
+  index: Size,
+  before: [Square],
+  width: Size,
+) {
+  require index < layers.size, holds_last_readings(was, layers, index)
+  require is_true_step(was, next, index, before, layers[index].squares, width)
+  claim holds_last_readings(next, layers, index + 1)
+}

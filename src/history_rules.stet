@@ -2,6 +2,11 @@
 // tracker before a survey, and `now` is that survey with the colonies put on it.
 part of history
 
+// No name is used twice.
+spec fn have_own_names(colonies: [Colony]) -> Bool {
+  colonies.all_distinct(colony => (colony.kind, colony.number))
+}
+
 // Whether the survey shows coral of this colony on the square at `at`.
 spec fn shows(now: View, colony: Int, at: Int) -> Bool {
   0 <= at < now.squares.size
@@ -230,4 +235,39 @@ spec fn is_true_step(
     })
     and finds_new_colonies(was, now, next.colonies)
     and lives_on_its_ground(next)
+}
+
+// The tracker as it starts, and then after each survey.
+spec data Run { stages: List<Tracker> }
+
+// The stages start with no colonies, and take a true step for each layer. `unseen` stands for the
+// survey before the first.
+spec fn is_true_run(stages: [Tracker], layers: [Layer], width: Size, unseen: [Square]) -> Bool {
+  stages.size == layers.size + 1
+    and stages[0].colonies.is_empty()
+    and (every holder in stages[0].colony_at { holder is none })
+    and every index, layer in layers {
+      before = if index == 0 { unseen } else { layers[index - 1].squares }
+      is_true_step(stages[index], stages[index + 1], index, before, layer.squares, width)
+    }
+}
+
+// What a square showed when it was last readable, in the first `count` layers.
+spec fn last_reading(layers: [Layer], count: Int, at: Int) -> Square {
+  if count <= 0 or count > layers.size { return :unreadable }
+  square = layers[count - 1].squares.get(at) else Square.unreadable
+  if square is :unreadable { last_reading(layers, count - 1, at) } else { square }
+}
+
+// After `count` layers, a square is in a colony just if it last showed coral. That colony is of the
+// same type, and hasn't ended.
+spec fn holds_last_readings(tracker: Tracker, layers: [Layer], count: Int) -> Bool {
+  every at, holder in tracker.colony_at {
+    match holder {
+      some(index) => tracker.colonies.get(index) is some(colony)
+        and last_reading(layers, count, at) == :coral(colony.kind)
+        and not colony.has_ended()
+      none => last_reading(layers, count, at) is not :coral(_)
+    }
+  }
 }
