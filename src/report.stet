@@ -1,7 +1,7 @@
 // Words the results for a reader.
 import unicode
 import ./cover { Balance, Change }
-import ./grid { Frame }
+import ./grid { Frame, Square }
 import ./history { Colony, Entry, Relation }
 import ./site { Layer, Site }
 
@@ -22,6 +22,16 @@ const legend = """
   both surveys. Letters and sand (.) are unchanged, and digits are pins.
   """
 
+spec fn legend_mark(before: Square, after: Square) -> u8 {
+  match (before, after) {
+    (:sand, :sand) => '.'
+    (:sand, :coral(_)) => '+'
+    (:coral(_), :sand) => '-'
+    (:coral(was), :coral(now)) => if was == now { now } else { '*' }
+    else => '?'
+  }
+}
+
 fn mark(change: Change) -> u8 {
   match change {
     :not_compared => '?'
@@ -33,14 +43,36 @@ fn mark(change: Change) -> u8 {
   }
 }
 
-// Rows are numbered as in the first survey's map.
-fn change_map(frame: Frame, before: Layer, after: Layer) -> Text {
+// Returns the character for each square of a map of changes.
+fn change_marks(frame: Frame, before: Layer, after: Layer) -> List<u8> {
+  require before.squares.size == frame.area(), after.squares.size == frame.area()
+  claim result.size == frame.area()
+
+  // A square that either diver couldn't read is never drawn as a change.
+  claim every at, drawn in result {
+    if before.squares[at] is :unreadable or after.squares[at] is :unreadable {
+      drawn is '?' | '0'..='9'
+    }
+  }
+
+  // Any other is drawn as the legend says, unless a pin is drawn there.
+  claim every at, drawn in result {
+    drawn == legend_mark(before.squares[at], after.squares[at])
+      or any pin, point in after.pins { frame.offset(point) == at and drawn == Int('0') + pin }
+  }
+
   var marks = List.filled_by(frame.area(), at => {
     mark(cover.change(before.squares[at], after.squares[at]))
   })
 
   for pin, point in after.pins { marks[frame.index_of(point)] = '0' + u8(pin) }
 
+  marks
+}
+
+// Rows are numbered as in the first survey's map.
+fn change_map(frame: Frame, before: Layer, after: Layer) -> Text {
+  marks = change_marks(frame, before, after)
   rows: List<List<Text>> = List.filled_by(frame.height, row => {
     line = marks[row * frame.width..(row + 1) * frame.width]
     ["{frame.top_left.row + row + 1}", line.utf8_lossy()]
