@@ -17,3 +17,11 @@ test "a colony's hidden ground counts, even apart from the rest of it" {
   var joins = HiddenJoins(View { squares, colony_at }, 4, kinds)
   expect joins.could_join(0, 1)
 }
+
+test "one region in common is enough, though each colony has another" {
+  squares = squares_of("A.??.A")
+  kinds: List<Kind> = ['A', 'A']
+  colony_at: List<Size?> = [0, none, 0, 1, none, 1]
+  var joins = HiddenJoins(View { squares, colony_at }, 6, kinds)
+  expect joins.could_join(0, 1)
+}

@@ -67,6 +67,14 @@ test "hidden ground that no part of a merged colony leads to passes to its heir"
     == ["A1: first_seen, present took_in A2, present", "A2: first_seen, absorbed merged_into A1"]
 }
 
+test "a colony that merges into two leaves its hidden ground to the one that it overlapped most" {
+  maps: List<Str> = ["AAAA.AAAAAA.AAAA", "AAAAAAA.?.AAAAAA", "........A......."]
+  expect stories(maps)[0] == "A1: first_seen, present took_in A2, present"
+
+  mirrored: List<Str> = ["AAAA.AAAAAA.AAAA", "AAAAAA.?.AAAAAAA", ".......A........"]
+  expect stories(mirrored)[2] == "A3: first_seen, present took_in A2, present"
+}
+
 test "after a split, hidden ground goes with the nearest part" {
   expect stories(["AAAAAAAA", "A????.AA", "AAAAA.AA"])
     == ["A1: first_seen, present split_off A2, present", "A2: broke_away split_from A1, present"]

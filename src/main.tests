@@ -74,6 +74,22 @@ test "maps that can't be aligned end the run with 1" with scenarios {
   })
 }
 
+test "a refusal names the two maps, and says what's wrong with the pins" with scenarios {
+  (map, reason) = each(
+    ("2.1\n...\n..3", "the pins would only fit if one map were a mirror image"),
+    ("1.2\n3..", "pin 3 doesn't agree with the others. If it has moved, write ? in its place"),
+    ("12", "no turn or shift puts the pins on each other"),
+  )
+  with_tool(() => {
+    for name in ["june", "july"] { write_file(name, "1.2\n...\n3..") }
+    write_file("august", map)
+    expect run_command("june july august") == CommandResult {
+      exit_code: 1,
+      stderr: "coralmap: can't align august with july: {reason}\n",
+    }
+  })
+}
+
 test "a bad map ends the run with 1, and prints no report" with scenarios {
   with_tool(() => {
     write_file("june", ['A', 0xff])

@@ -29,3 +29,19 @@ test "says where a map is wrong" {
   expect refusal("AA\n#A") == "line 2, column 1: '#' isn't a letter, a pin's digit, '.' or '?'"
   expect refusal("A\u{141}") == "line 1, column 2: U+0141 isn't a letter, a pin's digit, '.' or '?'"
 }
+
+test "each letter is its own coral, each digit a pin on an unreadable square, and no other is read" {
+  for code in 0..600 {
+    character = Char.of(u32(code)) else panic("these codes are all characters")
+    row = ".{character}?"
+    if character is 'A'..='Z' | 'a'..='z' {
+      expect parse(row).grid.squares is [:sand, :coral(kind), :unreadable] and kind == code
+      expect parse(row).pins.is_empty()
+    } else if character is '0'..='9' {
+      expect parse(row).grid == parse(".??").grid
+      expect parse(row).pins == Map.of_pairs([(Pin(code - Int('0')), Point { row: 0, column: 1 })])
+    } else if character is not '.' | '?' | '\n' {
+      expect parse(row) fails MapError.bad_character(1, 2, character)
+    }
+  }
+}
