@@ -27,11 +27,6 @@ pub spec fn Frame.offset(self, point: Point) -> Int {
   (point.row - @top_left.row) * @width + point.column - @top_left.column
 }
 
-pub proof fn offsets_differ(frame: Frame, one: Point, other: Point) {
-  require frame.holds(one), frame.holds(other), one != other
-  claim frame.offset(one) != frame.offset(other)
-}
-
 pub fn Frame.around(points: [Point]) -> Frame {
   require points.size > 0
   claim every point in points { result.holds(point) }

@@ -155,7 +155,6 @@ fn Tracker.remember(
       invariant at < seen.size
         and seen[at] is not none
         and follows_a_part(self, squares, shown, at, seen[at])
-      invariant has_spread_from(self, squares, shown, seen, reached)
 
       next = side else continue
       if squares[next] is :unreadable
@@ -168,7 +167,6 @@ fn Tracker.remember(
   }
 
   for at, holder in @colony_at {
-    invariant seen.size == squares.size
     invariant every other, square in squares {
       if square is :unreadable and @colony_at[other] is some(colony) {
         (seen[other] is not none and follows_a_part(self, squares, shown, other, seen[other]))
@@ -223,9 +221,6 @@ fn Tracker.hand_over(edit self, squares: [Square], width: Size) -> Handover {
   proof {
     now = View { squares, colony_at }
     prove shows_names(now, later, named)
-    prove hands_on_hidden(was, now, heirs)
-    links_join_colonies(was, now, later, found, succession, named)
-    colonies_are_patches(now, width, later, succession, named, was.colonies.size)
     ground_follows_links(was, now, later, found, succession, named, heirs)
   }
 

@@ -200,41 +200,6 @@ spec fn tells_links(
     }
 }
 
-proof fn links_join_colonies(
-  was: Tracker,
-  now: View,
-  later: Grouping,
-  found: [Link],
-  succession: Succession,
-  named: [Size],
-) {
-  require are_matched(was, now.squares, later, found, succession), shows_names(now, later, named)
-  claim are_the_links(found, named, was, now)
-
-  prove every link in found {
-    link.patch < named.size and overlap_at(was, now, link.colony, named[link.patch], link.square)
-  }
-}
-
-proof fn colonies_are_patches(
-  now: View,
-  width: Size,
-  later: Grouping,
-  succession: Succession,
-  named: [Size],
-  known: Int,
-) {
-  require width > 0, patches.covers(later, now.squares)
-  require patches.are_connected(now.squares, width, later.patches, later.patch_at)
-  require every at, square in now.squares {
-    if square is :coral(_) { patches.has_spread(now.squares, width, later.patch_at, at) }
-  }
-
-  require are_named(named, later, succession, known), shows_names(now, later, named)
-  claim joins_touching(now, width)
-  claim joins_only_touching(now, width)
-}
-
 proof fn ground_follows_links(
   was: Tracker,
   now: View,
@@ -252,10 +217,6 @@ proof fn ground_follows_links(
   claim tells_survivors(found, succession, named, was, now)
 
   prove every colony, _ in succession.of_colony { is_linked(was, now, colony, colony) }
-  prove every colony, heir in heirs { is_linked(was, now, colony, heir) }
-  prove every colony: Size {
-    if survives(was, now, colony) { succession.of_colony.has(colony) or heirs.has(colony) }
-  }
 }
 
 // `status_of` only looks at a few totals, but they're enough.

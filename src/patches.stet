@@ -147,15 +147,13 @@ fn flood(squares: [Square], width: Size, edit patch_at: List<Size?>, first: Size
       w < squares.size and before[w] is none and patch_at[w] == patch
     }
 
-    invariant is_settled(squares, width, patch_at, waiting)
-    invariant adds_one_piece(squares, width, before, patch_at, first)
+    // The patch stays in one piece, and only its waiting squares have yet to spread.
+    invariant is_settled(squares, width, patch_at, waiting),
+      adds_one_piece(squares, width, before, patch_at, first)
 
     sides = neighbors(at, width, squares.size)
     for done, side in sides {
       invariant patch_at[first] == patch and only_adds(squares, before, patch_at, first, patch)
-      invariant every w in waiting {
-        w < squares.size and before[w] is none and patch_at[w] == patch
-      }
 
       invariant adds_one_piece(squares, width, before, patch_at, first)
       invariant every other in 0..squares.size {
@@ -193,7 +191,6 @@ pub fn group(squares: [Square], width: Size) -> Grouping {
     // And each is in one piece.
     invariant are_connected(squares, width, patches, patch_at)
 
-    invariant has_first_squares(patches, patch_at)
     invariant every at in 0..first {
       if squares[at] is :coral(_) { patch_at[at] is not none }
     }

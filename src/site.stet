@@ -107,18 +107,11 @@ fn lay(map: Grid, placement: Placement, frame: Frame) -> List<Square> {
 
   var squares = List.filled(frame.area(), Square.unreadable)
   for row in 0..map.height {
-    invariant is_laid_up_to(map, placement, frame, squares, row, 0)
-
     for column in 0..map.width {
       invariant is_laid_up_to(map, placement, frame, squares, row, column)
 
       to = placement.move(Point { row, column })
       squares[frame.index_of(to)] = map.squares[row * map.width + column]
-      prove every other: Point {
-        if frame.holds(other) and other != to { frame.offset(other) != frame.offset(to) }
-      } by {
-        grid.offsets_differ(frame, other, to)
-      }
     }
   }
 
