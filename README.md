@@ -45,19 +45,45 @@ surveys. A colony's history looks like this:
 
 ## What's proved, and what's tested
 
-Proved, for all inputs:
-- An unreadable square never counts as a gain or a loss, for a type of coral or for a colony.
-- For each type, over the squares visible in both surveys, old cover + gains - losses = new cover,
-  and each of the four is the true count.
-- A survey's letters are grouped exactly: two squares are in the same group just when touching
-  letters of one type connect them.
-- A colony is linked to a group in the next survey just when they are of one type and share a
-  square. Names pass only along links, one to one. Which squares a colony holds from one survey to
-  the next, including hidden ones, is only tested.
-- An alignment that's accepted puts every shared pin on its mark, and two pins allow only one.
-  Moving the rest of the map by it is only tested.
+The proofs begin with maps that have been read, and end with the counts, marks and histories that go
+into the report. They hold for all inputs, on calls that finish. Indexes and sums that aren't proved
+safe are checked at run time, and nothing is proved about time or memory.
 
-Only tested: reading maps, printing the report, and the rest of the histories, including the rule
-that a hidden colony hasn't disappeared. The histories are compared with a plain model on random
-reefs, and the built program is run on maps of a million squares. Indexes and sums that aren't
-proved safe are checked at run time.
+**Alignment**
+- Proved: a map is accepted only if it shares at least two pins with the one before, and all of
+  those are on their marks. Each of its squares then lies where that turn and shift put it, and all
+  other ground is unreadable. The first map isn't moved.
+- Proved: two pins on different squares allow only one turn and shift. Given two or more shared
+  pins, the search fails only if none fits.
+- Only tested: that a whole series of maps that fit is accepted, that the results are the same
+  whichever way later divers faced, that the maps of changes are no larger than they need be, and the
+  reason that's given for a refusal.
+
+**Cover**
+- Proved: each type that either survey shows is counted once, in the order of the letters. Over the
+  squares visible in both, old cover + gains - losses = new cover, and all four are true counts.
+- Proved: an unreadable square is never counted or marked as a gain or a loss. Each square of a map
+  of changes has the mark that's described above, or the digit of a pin that's on it.
+- Only tested: the `all` row, the number of squares visible in both, that the pins are drawn, and
+  that each comparison is of a survey and the one just before it.
+
+**Colonies and their histories**, whose rules are in [src/history_rules.stet](src/history_rules.stet)
+- Proved: after each survey, a square is in a colony just if it showed coral when it was last
+  readable. That colony is of the same type, and hasn't ended. Two squares that are seen are in the
+  same colony just when touching letters of one type connect them.
+- Proved: a colony is seen again, splits or merges only where coral of its type overlaps its ground,
+  and each such overlap between two colonies is in both of their histories, as the right kind of
+  split or merge. A hidden square stays with its colony, or goes to one that overlaps it in that way.
+- Proved: a colony has one entry for each survey until it ends, with five true counts, and the right
+  status: new, first seen, split from another, present, out of sight, merged or disappeared. So it
+  hasn't disappeared while any square that it holds is unreadable. No two colonies have the same
+  letter and number.
+- Proved of each step alone: overlaps are true counts, and names pass from the largest overlap down.
+  That the histories' names come from those steps is only tested.
+- Only tested: which of several overlapping colonies gets a hidden square, when a split or a merge
+  says `may have`, the order in which colonies are numbered, and that an entry lists its splits and
+  merges in order and only once.
+
+Reading maps, and wording and printing the report, are only tested. The whole report is compared with
+a plain model's on random reefs of up to 10 by 10 squares, where each diver maps a different part and
+faces any way, and pins are lost and replaced. The built program is run on maps of a million squares.

@@ -358,6 +358,7 @@ fn Tracker.advance(edit self, survey: Size, before: [Square], after: [Square], w
 
 // Returns the colonies in the order that they were found.
 pub fn follow(site: Site) -> List<Colony> {
+  // Every entry is true of the ground that its colony held before and after that survey.
   spec nothing_read = List.filled(site.frame.area(), Square.unreadable)
   claim any run: Run {
     is_true_run(run.stages, site.layers, site.frame.width, nothing_read)
