@@ -71,7 +71,7 @@ safe are checked at run time, and nothing is proved about time or memory.
 - Proved: after each survey, a square is in a colony just if it showed coral when it was last
   readable. That colony is of the same type, and hasn't ended. Two squares that are seen are in the
   same colony just when touching letters of one type connect them.
-- Proved: a colony is seen again, splits or merges only where coral of its type overlaps its ground,
+- Proved: a colony is seen again, splits or merges only when coral of its type overlaps its ground,
   and each such overlap between two colonies is in both of their histories, as the right kind of
   split or merge. A hidden square stays with its colony, or goes to one that overlaps it in that way.
 - Proved: a colony has one entry for each survey until it ends, with five true counts, and the right
