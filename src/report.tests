@@ -54,3 +54,9 @@ test "two colonies that swap parts are worded in the same order" {
   expect told("A2", maps)[1]
     == "gained as much as it lost; passed a part to A1; joined a part of A1"
 }
+
+test "parts with sand between them split and merge for certain, whatever else is hidden" {
+  maps: List<Str> = ["AAAAA.12/........", "A.A.?.12/..???...", "AAA...12/........"]
+  expect told("A2", maps) == ["split from A1", "merged into A1"]
+  expect told("A2", ["AAA..12", "A.?A.12", "AAAA.12"]) == ["new", "merged into A1"]
+}
