@@ -64,6 +64,21 @@ pub fn random_dives(seed: u64, churn: Int) -> List<Dive> {
   dives
 }
 
+// Returns ten dives on a reef of one type that's drawn afresh each time, so that its colonies keep
+// splitting and merging, and leave hidden scraps behind.
+pub fn restless_dives(seed: u64) -> List<Dive> {
+  var rng = random.new(seed)
+  marks = "AAA...??".bytes
+  List.filled_by(10, _ => {
+    var chart =
+      Map.of(rectangle_around([(1, 1), (6, 12)]), spot => { (spot, marks[rng.below(marks.size)]) })
+
+    chart[(1, 1)] = '1'
+    chart[(6, 12)] = '2'
+    Dive { chart, turns: 0 }
+  })
+}
+
 // Returns the file that the diver hands in.
 pub fn Dive.file(self) -> List<u8> {
   var rows = @chart.keys().chunks_by(spot => spot.0).map(row => row.map(spot => @chart[spot]))

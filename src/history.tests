@@ -1,3 +1,4 @@
+import ./dives
 import ./sketch { site_of }
 
 // Follows maps of one row, to which it adds the pins, and returns a line for each colony.
@@ -90,4 +91,45 @@ test "a split or a merge across unreadable squares is in doubt" {
 test "a gap that was seen leaves no doubt" {
   expect stories(["AAAAA", "A?.AA", "AAAAA"])[1]
     == "A2: broke_away split_from A1, absorbed merged_into A1"
+}
+
+// Whether coral on every unreadable square would connect the two squares of type A.
+fn are_joinable(squares: [Square], width: Size, one: Size, other: Size) -> Bool {
+  filled = squares.map(square => if square is :unreadable { Square.coral('A') } else { square })
+  patch_at = patches.group(filled, width).patch_at
+  patch_at[one] == patch_at[other]
+}
+
+test "parts that were seen are in doubt just if unreadable squares could join them" (seed: u64) {
+  maps: List<Text> = dives.restless_dives(seed).map(dive => dive.file().utf8_lossy())
+  reef = site_of(maps.map(map => map[..]))
+  (width, area) = (reef.frame.width, reef.frame.area())
+  indexes = List.filled_by(area, at => at)
+  var tracker = Tracker { colony_at: List.filled(area, none) }
+  var before = List.filled(area, Square.unreadable)
+  for survey, layer in reef.layers {
+    after = layer.squares
+    seen = indexes.filter(at => after[at] is :coral(_))
+    held = copy tracker.colony_at
+    tracker.advance(survey, before, after, width)
+    for giver, colony in tracker.colonies {
+      entry = colony.entries.first_where(entry => entry.survey == survey) else continue
+      for tie in entry.ties {
+        taken = seen.filter(at => tracker.colony_at[at] == tie.other)
+        if tie.relation is :split_off {
+          kept = seen.filter(at => tracker.colony_at[at] == giver)
+          expect tie.is_in_doubt == are_joinable(after, width, kept[0], taken[0])
+        }
+
+        seen_twice = taken.filter(at => before[at] is :coral(_))
+        if tie.relation is :merged_into
+            and seen_twice.first_where(at => held[at] == giver) is some(one)
+            and seen_twice.first_where(at => held[at] == tie.other) is some(other) {
+          expect tie.is_in_doubt == are_joinable(before, width, one, other)
+        }
+      }
+    }
+
+    before = after
+  }
 }

@@ -85,9 +85,20 @@ fn keeper(spot: Spot, colony: Int, earlier: [Body], seen: [Body], chart: Chart) 
     else colony
 }
 
+// The ground that passed from one body to another.
+fn passed(from: Body, to: Body) -> Body {
+  Body { letter: from.letter, ground: from.ground.intersection(to.ground) }
+}
+
+// What the chart shows of a part, or all of it if it's out of sight.
+fn as_it_looked(part: Body, chart: Chart) -> Set<Spot> {
+  visible = part.ground.intersection(marked(chart, part.letter))
+  if visible.is_empty() { part.ground } else { visible }
+}
+
 fn could_join(one: Body, other: Body, chart: Chart) -> Bool {
-  distance(one.ground, other.ground, marked(chart, one.letter).union(marked(chart, '?')))
-    is not none
+  ways = marked(chart, one.letter).union(marked(chart, '?'))
+  distance(as_it_looked(one, chart), as_it_looked(other, chart), ways) is not none
 }
 
 fn tally_of(was: Body, now: Body, before: Chart, after: Chart) -> Tally {
@@ -149,8 +160,9 @@ pub fn histories(charts: [Chart]) -> List<Colony> {
             (true, true, false) => :took_part
           }
 
-          is_in_doubt = could_join(now[giver], now[taker], after)
-            or could_join(earlier[giver], earlier[taker], before)
+          moved = passed(earlier[giver], seen[taker])
+          is_in_doubt = could_join(moved, passed(earlier[giver], seen[giver]), after)
+            or could_join(moved, passed(earlier[taker], seen[taker]), before)
           ties.push(Tie { relation, other, is_in_doubt })
         }
       }

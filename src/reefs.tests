@@ -1,6 +1,6 @@
 // Tries the whole program on random reefs, against a plain model and against its rules.
 import ./cover
-import ./dives { Dive, random_dives, readings }
+import ./dives { Dive, random_dives, readings, restless_dives }
 import ./history { Relation, Status }
 import ./model
 import ./report
@@ -27,6 +27,11 @@ test "the random reefs reach past the first map, and have every kind of event" {
 
 test "the histories match a plain model" (seed: u64) {
   series = random_dives(seed, 3)
+  expect history.follow(assemble(series)) == model.histories(readings(series))
+}
+
+test "the histories match it on a reef that keeps splitting and merging" (seed: u64) {
+  series = restless_dives(seed)[..4]
   expect history.follow(assemble(series)) == model.histories(readings(series))
 }
 
