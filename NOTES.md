@@ -32,6 +32,8 @@
 - After a split or a merge, a colony's hidden squares go with the nearest part of it that was seen,
   by steps through those squares, and with the oldest of several. Any that no part leads to stay with
   the colony, or if it merged, go to the one that it overlapped most.
+- `may have` is judged on the parts that split, in the later survey, or that merge, in the earlier
+  one. A part's hidden squares count as its own only if none of that part was seen.
 - A pin is compared only with the survey just before, so its digit can be used again after a gap.
 - Ground above or left of the first map has rows and columns of 0 and below.
 - A map of changes covers the smallest rectangle that holds all the maps, and shows the later

@@ -1,44 +1,65 @@
-// Tells whether two colonies that look apart could be joined where the diver couldn't see.
+// Tells whether the parts in a split or a merge could be joined where the diver couldn't see.
 import ./grid { Kind, Square }
 import ./patches
 import ./tally { View }
 
-// A colony's regions are the patches that it would be in if every unreadable square were of its
-// type. They take a pass over the map for each type, so they're only found when asked for.
+// The squares that the giver had, and that the taker is seen on in the next survey. What a colony
+// keeps is the part that it gives to itself.
+pub data Part { giver: Size, taker: Size }
+
+// A region is a patch that there would be if every unreadable square were of the part's type. What
+// was seen of a part is all in one region. Its hidden squares count only if none of it was seen.
+type Regions = seen(Size) | hidden(Set<Size>)
+
+// Regions take a pass over the map for each type, so they're only found when asked for.
 pub type HiddenJoins {
-  view: View,
+  squares: [Square],
+  before: View,
+  after: View,
   width: Size,
   kinds: [Kind],
-  regions: Map<Size, Set<Size>> = Map(),
+  regions: Map<Part, Regions> = Map(),
 }
 
-// `kinds` has each colony's type.
-pub fn HiddenJoins.new(view: View, width: Size, kinds: [Kind]) -> HiddenJoins {
-  HiddenJoins { view, width, kinds }
+// Looks for joins in `squares`, which are those of either view. `kinds` has each colony's type.
+pub fn HiddenJoins.new(
+  squares: [Square],
+  before: View,
+  after: View,
+  width: Size,
+  kinds: [Kind],
+) -> HiddenJoins {
+  HiddenJoins { squares, before, after, width, kinds }
 }
 
 fn HiddenJoins.find_regions(edit self, kind: Kind) {
-  filled = @view.squares.map(square => {
+  filled = @squares.map(square => {
     if square is :unreadable or square == :coral(kind) { Square.coral(kind) } else { Square.sand }
   })
 
-  for at, region in patches.group(filled, @width).patch_at {
-    if @view.colony_at[at] is some(colony) and @kinds[colony] == kind {
-      @regions.get_or_insert(colony, Set()).add(region else panic("a colony's ground was filled"))
+  for at, patch in patches.group(filled, @width).patch_at {
+    if @after.squares[at] != :coral(kind) { continue }
+    giver = @before.colony_at[at] else continue
+    if @kinds[giver] != kind { continue }
+
+    part = Part { giver, taker: @after.colony_at[at] else panic("all coral is in a colony") }
+    region = patch else panic("a colony's ground was filled")
+    if @squares[at] is :coral(_) {
+      @regions[part] = :seen(region)
+    } else if edit @regions.get_or_insert(part, :hidden(Set())) is :hidden(regions) {
+      regions.add(region)
     }
   }
 }
 
-// The two colonies have to be of one type, and both have ground in this view.
-pub fn HiddenJoins.could_join(edit self, one: Size, other: Size) -> Bool {
-  require @kinds[one] == @kinds[other]
+// The two parts have to be of one type, and neither may be empty.
+pub fn HiddenJoins.could_join(edit self, one: Part, other: Part) -> Bool {
+  require @kinds[one.giver] == @kinds[other.giver]
 
-  if not @regions.has(one) { @find_regions(@kinds[one]) }
-  (fewer, more) = if @regions[one].size < @regions[other].size {
-    (one, other)
-  } else {
-    (other, one)
+  if not @regions.has(one) { @find_regions(@kinds[one.giver]) }
+  match (@regions[one], @regions[other]) {
+    (:seen(a), :seen(b)) => a == b
+    (:seen(region), :hidden(regions)) | (:hidden(regions), :seen(region)) => regions.has(region)
+    (:hidden(a), :hidden(b)) => a.has_any(b)
   }
-
-  @regions[fewer].any(region => @regions[more].has(region))
 }

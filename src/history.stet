@@ -1,7 +1,7 @@
 // Follows each colony through the surveys of a site.
 part history_rules, history_proofs
 
-import ./doubt { HiddenJoins }
+import ./doubt { HiddenJoins, Part }
 import ./grid { Kind, Square }
 import ./links { Link, Succession }
 import ./patches { Grouping }
@@ -259,8 +259,9 @@ fn find_ties(
       (Relation.merged_into, Relation.took_in)
     }
 
-    is_in_doubt = (is_split and after.could_join(giver, taker))
-      or (is_merge and before.could_join(giver, taker))
+    passed = Part { giver, taker }
+    is_in_doubt = (is_split and after.could_join(passed, Part { giver, taker: giver }))
+      or (is_merge and before.could_join(passed, Part { giver: taker, taker }))
     ties.get_or_insert(giver, []).push(Tie { relation: giving, other: taker, is_in_doubt })
     ties.get_or_insert(taker, []).push(Tie { relation: taking, other: giver, is_in_doubt })
   }
@@ -319,8 +320,8 @@ fn Tracker.advance(edit self, survey: Size, before: [Square], after: [Square], w
     found,
     succession,
     named,
-    HiddenJoins(old_view, width, kinds),
-    HiddenJoins(new_view, width, kinds),
+    HiddenJoins(before, old_view, new_view, width, kinds),
+    HiddenJoins(after, old_view, new_view, width, kinds),
     proof_only(was),
     proof_only(new_view),
   )
