@@ -30,6 +30,11 @@ test "says where a map is wrong" {
   expect refusal("A\u{141}") == "line 1, column 2: U+0141 isn't a letter, a pin's digit, '.' or '?'"
 }
 
+test "a comment that ends with a lone carriage return doesn't swallow the rows after it" {
+  expect refusal(each("# May\rBBB\n1A2\n", "# May\rBBB\r1A2\r"))
+    == "line 1: this comment has a carriage return in it. Lines have to end with LF or CR LF"
+}
+
 test "each letter is its own coral, each digit a pin on an unreadable square, and no other is read" {
   for code in 0..600 {
     character = Char.of(u32(code)) else panic("these codes are all characters")
