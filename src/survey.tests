@@ -35,6 +35,23 @@ test "a comment that ends with a lone carriage return doesn't swallow the rows a
     == "line 1: this comment has a carriage return in it. Lines have to end with LF or CR LF"
 }
 
+test "however its lines end, a map is read whole or refused" {
+  lines: List<Str> = ["# May", "1A", "#", "B2", "# Silt", "?."]
+  var text = "", has_lone_return = false
+  for line in lines {
+    ending = each("\n", "\r\n", "\r")
+    text.add("{line}{ending}")
+    if ending == "\r" { has_lone_return = true }
+  }
+
+  survey = parse(text) catch _ {
+    expect has_lone_return
+    return
+  }
+
+  expect survey == parse("1A\nB2\n?.")
+}
+
 test "each letter is its own coral, each digit a pin on an unreadable square, and no other is read" {
   for code in 0..600 {
     character = Char.of(u32(code)) else panic("these codes are all characters")
