@@ -39,4 +39,5 @@
 - A map of changes covers the smallest rectangle that holds all the maps, and shows the later
   survey's pins.
 - Blank lines, spaces at the end of a line and a byte-order mark are ignored.
+- Lines end with LF or CR LF. A carriage return inside a line is refused, even in a comment.
 - A single map needs no pins, and gives just its colonies.

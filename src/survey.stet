@@ -12,6 +12,7 @@ pub type MapError =
   | bad_character(line: Int, column: Int, character: Char)
   | uneven_row(line: Int, width: Int, first_width: Int)
   | repeated_pin(line: Int, column: Int, pin: Pin)
+  | return_in_comment(line: Int)
 
 pub fn MapError.message(self) -> Text {
   match self {
@@ -20,6 +21,8 @@ pub fn MapError.message(self) -> Text {
       "line {line}, column {column}: {show(character)} isn't a letter, a pin's digit, '.' or '?'"
     :uneven_row(line, width, first_width) => "line {line}: this row has {width.with_noun("square", "squares")}, but the first has {first_width}"
     :repeated_pin(line, column, pin) => "line {line}, column {column}: pin {pin} is marked twice"
+    :return_in_comment(line) =>
+      "line {line}: this comment has a carriage return in it. Lines have to end with LF or CR LF"
   }
 }
 
@@ -44,6 +47,9 @@ pub fn parse(text: Str) -> Survey {
   var squares = List<Square>(), pins = Map<Pin, Point>(), height = 0, width = 0
   for index, whole_line in text.trim_prefix("\u{feff}").lines() {
     line = whole_line.trim_end()
+
+    // An editor may show what follows a carriage return as a row of its own.
+    if is_comment(line) and line.has('\r') { fail MapError.return_in_comment(index + 1) }
     if line.is_empty() or is_comment(line) { continue }
 
     var column = 0
