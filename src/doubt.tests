@@ -33,3 +33,8 @@ test "a hidden scrap of a colony counts if it's all that merges, and not if the 
 test "one region in common is enough, though each hidden part has another" {
   expect were_joinable("?.??.?", [0, none, 0, 1, none, 1], ['A', 'A'], "AAAAAA", 0, 1)
 }
+
+test "a part that was seen could be joined to any piece of a hidden one" {
+  (one, other) = each((0, 1), (1, 0))
+  expect were_joinable("?.?A", [0, none, 0, 1], ['A', 'A'], "AAAA", one, other)
+}
