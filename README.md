@@ -9,7 +9,8 @@ colony.
 
 Give one file for each survey, oldest first. The report goes to standard output, and
 [this is the example's](test/example-report.txt). The exit code is 1 for a map that's wrong or can't
-be aligned, 2 for a wrong command line or a file that can't be read, and 3 if output was lost.
+be aligned, 2 for a wrong command line or a file that can't be read, and 3 if output was lost. A
+closed pipe, as with `| head`, ends it quietly with 141.
 
 ## A map
 
@@ -21,7 +22,8 @@ be aligned, 2 for a wrong command line or a file that can't be read, and 3 if ou
 
 A letter is a type of coral, `.` is sand, `?` is unreadable, and a digit is a marker pin. All rows
 have the same length. A map may be turned by quarter turns or shifted, and has to share at least two
-pins with the one before it. Use three that aren't in a line, so that a mirror image is caught too.
+pins with the one before it. A mirror image is caught only if they share three that aren't in a line.
+With just two, swapped digits aren't caught either.
 
 ## The report
 
@@ -74,6 +76,7 @@ safe are checked at run time, and nothing is proved about time or memory.
 - Proved: a colony is seen again, splits or merges only when coral of its type overlaps its ground,
   and each such overlap between two colonies is in both of their histories, as the right kind of
   split or merge. A hidden square stays with its colony, or goes to one that overlaps it in that way.
+  So a colony's ground can include squares that were only ever seen under another name.
 - Proved: a colony has one entry for each survey until it ends, with five true counts, and the right
   status: new, first seen, split from another, present, out of sight, merged or disappeared. So it
   hasn't disappeared while any square that it holds is unreadable. No two colonies have the same
