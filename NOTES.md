@@ -11,6 +11,20 @@
 - **May a link skip a survey?** Decided yes, where the ground was unreadable in between: a colony
   keeps its hidden squares, and is linked to coral of its type that's later seen on them. Gains and
   losses are still counted only between one survey and the next.
+- **May murky water alone change a colony's name?** Today it can. In `AAAAAAAA`, `AA?A????`,
+  `AAAAAAAA`, A1 may have split off A2 and then may have merged into it, since A2 got more hidden
+  squares. The alternative is that the older name survives a merge that's in doubt.
+- **Should a doubt be settled by other surveys?** Today it isn't. `AAA`, `A?A`, `A.A` only ever says
+  `may have split`, and `A.A`, `???`, `AAA` says `may have merged`, though both surely happened.
+- **Does a merged colony hand on hidden ground that's cut off from it?** Today it does. In `AAA.AAA`,
+  `AAAAA.?`, `......A`, A1 lives on in a square where only A2 was seen. The alternative is that A2
+  stays out of sight there.
+- **Should a pin count if only an earlier survey has it?** Today it doesn't. So after silt hides some
+  pins, the next map can be refused, or a mirror image accepted, where older pins would have settled
+  it. The alternative is to remember every pin, and then a digit couldn't be used again.
+- **Should maps that hardly overlap be refused?** Today they aren't, and memory and the report follow
+  the rectangle around them all. Two strips of 8,000 squares' length at right angles take 2 GB. The
+  alternative is to require that every map covers the same square.
 
 ## Rules that must always hold
 1. An unreadable square never counts as growth or loss.
@@ -37,7 +51,7 @@
 - A pin is compared only with the survey just before, so its digit can be used again after a gap.
 - Ground above or left of the first map has rows and columns of 0 and below.
 - A map of changes covers the smallest rectangle that holds all the maps, and shows the later
-  survey's pins.
+  survey's pins. Its columns aren't numbered, and the first may lie left of column 1.
 - Blank lines, spaces at the end of a line and a byte-order mark are ignored.
 - Lines end with LF or CR LF. A carriage return inside a line is refused, even in a comment.
 - A single map needs no pins, and gives just its colonies.
