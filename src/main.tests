@@ -127,3 +127,184 @@ test "the example in README.md" with scenarios {
       == CommandResult { stdout: example_report.utf8_lossy() }
   })
 }
+
+// Runs the tool on maps that have / between their rows, in files named s1.txt, s2.txt and so on.
+fn run_on(maps: [Str]) -> CommandResult {
+  names: List<Text> = List.filled_by(maps.size, index => "s{index + 1}.txt")
+  for index, map in maps { write_file(names[index], "{map.replace("/", "\n")}\n") }
+  run_command(names.join(" "))
+}
+
+fn expect_report(maps: [Str], stdout: Str) {
+  with_tool(() => { expect run_on(maps) == CommandResult { stdout } })
+}
+
+const legend = """
+  In the maps, + is gained, - is lost, * changed from one type to another, and ? wasn't visible in
+  both surveys. Letters and sand (.) are unchanged, and digits are pins.
+  """
+
+test "silt alone doesn't break up a colony or rename it" with scenarios {
+  expect_report(["12AAAAAAAA", "12AA?A????", "12AAAAAAAA"], """
+    Surveys
+      1  s1.txt
+      2  s2.txt
+      3  s3.txt
+
+    {legend}
+
+    Cover from survey 1 to survey 2, in the 3 squares visible in both
+      1  12AA?A????
+
+      type  old  gained  lost  new
+      A       3       0     0    3
+      all     3       0     0    3
+
+    Cover from survey 2 to survey 3, in the 3 squares visible in both
+      1  12AA?A????
+
+      type  old  gained  lost  new
+      A       3       0     0    3
+      all     3       0     0    3
+
+    Colony A1, found at row 1, column 3
+      survey  size  gained  lost  hidden  revealed
+           1     8       0     0       0         8  first seen
+           2     3       0     0       5         0  no change seen
+           3     8       0     0       0         5  no change seen
+
+    """)
+}
+
+test "a split under silt is told once the gap is seen" with scenarios {
+  expect_report(["12AAA", "12A?A", "12A.A"], """
+    Surveys
+      1  s1.txt
+      2  s2.txt
+      3  s3.txt
+
+    {legend}
+
+    Cover from survey 1 to survey 2, in the 2 squares visible in both
+      1  12A?A
+
+      type  old  gained  lost  new
+      A       2       0     0    2
+      all     2       0     0    2
+
+    Cover from survey 2 to survey 3, in the 2 squares visible in both
+      1  12A?A
+
+      type  old  gained  lost  new
+      A       2       0     0    2
+      all     2       0     0    2
+
+    Colony A1, found at row 1, column 3
+      survey  size  gained  lost  hidden  revealed
+           1     3       0     0       0         3  first seen
+           2     2       0     0       1         0  no change seen
+           3     1       0     0       0         0  split off A2
+
+    Colony A2, found at row 1, column 5
+      survey  size  gained  lost  hidden  revealed
+           3     1       0     0       0         0  split from A1
+
+    """)
+}
+
+test "patches that are joined under silt split off as one part" with scenarios {
+  expect_report(["12AAAAAAAAA", "12AA?AA.AAA"], """
+    Surveys
+      1  s1.txt
+      2  s2.txt
+
+    {legend}
+
+    Cover from survey 1 to survey 2, in the 8 squares visible in both
+      1  12AA?AA-AAA
+
+      type  old  gained  lost  new
+      A       8       0     1    7
+      all     8       0     1    7
+
+    Colony A1, found at row 1, column 3
+      survey  size  gained  lost  hidden  revealed
+           1     9       0     0       0         9  first seen
+           2     4       0     1       1         0  shrank by 1; split off A2
+
+    Colony A2, found at row 1, column 9
+      survey  size  gained  lost  hidden  revealed
+           2     3       0     0       0         0  split from A1
+
+    """)
+}
+
+test "joins chain through the ground of different colonies" with scenarios {
+  expect_report(["12AAAA.AAA", "12A?AAAA?A"], """
+    Surveys
+      1  s1.txt
+      2  s2.txt
+
+    {legend}
+
+    Cover from survey 1 to survey 2, in the 6 squares visible in both
+      1  12A?AA+A?A
+
+      type  old  gained  lost  new
+      A       5       1     0    6
+      all     5       1     0    6
+
+    Colony A1, found at row 1, column 3
+      survey  size  gained  lost  hidden  revealed
+           1     4       0     0       0         4  first seen
+           2     6       1     0       1         0  grew by 1; merged with A2
+
+    Colony A2, found at row 1, column 8
+      survey  size  gained  lost  hidden  revealed
+           1     3       0     0       0         3  first seen
+           2     0       0     0       1         0  merged into A1
+
+    """)
+}
+
+test "unreadable squares that a colony didn't hold join nothing" with scenarios {
+  expect_report(["12AAA..BBB./...........", "12A.A.B???B/..???......"], """
+    Surveys
+      1  s1.txt
+      2  s2.txt
+
+    {legend}
+
+    Cover from survey 1 to survey 2, in the 14 squares visible in both
+      1  12A-A.+???+
+      2  ..???......
+
+      type  old  gained  lost  new
+      A       3       0     1    2
+      B       0       2     0    2
+      all     3       2     1    4
+
+    Colony A1, found at row 1, column 3
+      survey  size  gained  lost  hidden  revealed
+           1     3       0     0       0         3  first seen
+           2     1       0     1       0         0  shrank by 1; may have split off A2
+
+    Colony A2, found at row 1, column 5
+      survey  size  gained  lost  hidden  revealed
+           2     1       0     0       0         0  may have split from A1
+
+    Colony B1, found at row 1, column 8
+      survey  size  gained  lost  hidden  revealed
+           1     3       0     0       0         3  first seen
+           2     0       0     0       3         0  out of sight
+
+    Colony B2, found at row 1, column 7
+      survey  size  gained  lost  hidden  revealed
+           2     1       1     0       0         0  new
+
+    Colony B3, found at row 1, column 11
+      survey  size  gained  lost  hidden  revealed
+           2     1       1     0       0         0  new
+
+    """)
+}
