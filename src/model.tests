@@ -4,7 +4,7 @@ import ./dives { Chart, Spot }
 import ./history { Colony, Entry, Relation, Status, Tie }
 import ./tally { Tally }
 
-type Body { letter: u8, ground: Set<Spot> }
+pub data Body { letter: u8, ground: Set<Spot> }
 
 fn grown(spots: Set<Spot>, within: Set<Spot>) -> Set<Spot> {
   var more = copy spots
@@ -34,7 +34,8 @@ fn marked(chart: Chart, mark: u8) -> Set<Spot> {
   Set.of(chart.keys().filter(spot => chart[spot] == mark))
 }
 
-fn bodies_in(chart: Chart) -> List<Body> {
+// Returns the patches of touching letters.
+pub fn bodies_in(chart: Chart) -> List<Body> {
   var bodies = List<Body>()
   for spot, letter in chart {
     if not letter.is_letter() or bodies.any(body => body.ground.has(spot)) { continue }
@@ -49,6 +50,30 @@ fn bodies_in(chart: Chart) -> List<Body> {
 
 fn overlap(one: Body, other: Body) -> Int {
   if one.letter == other.letter { one.ground.intersection(other.ground).size } else { 0 }
+}
+
+// Whether a path leads from one body to the other over a colony's ground, ends included, where that
+// ground now shows its type or is unreadable.
+fn are_joined(one: Body, other: Body, colony: Body, chart: Chart) -> Bool {
+  if overlap(one, colony) == 0 or overlap(other, colony) == 0 { return false }
+  ways = colony.ground.intersection(marked(chart, colony.letter).union(marked(chart, '?')))
+  distance(one.ground.intersection(ways), other.ground.intersection(ways), ways) is not none
+}
+
+// Returns what's seen of each colony: a patch, and all those that a chain of joins leads to.
+fn parts_in(chart: Chart, earlier: [Body]) -> List<Body> {
+  var parts = List<Body>(), left = bodies_in(chart)
+  while not left.is_empty() {
+    var part = left.remove(0)
+    while left.find_where(other => earlier.any(colony => are_joined(part, other, colony, chart)))
+        is some(next) {
+      part.ground.add_all(left.remove(next).ground)
+    }
+
+    parts.push(part)
+  }
+
+  parts
 }
 
 // Returns the earlier colony whose name each patch takes.
@@ -117,7 +142,7 @@ pub fn histories(charts: [Chart]) -> List<Colony> {
   var colonies = List<Colony>(), earlier = List<Body>()
   var before = Map.of_pairs(charts[0].map((spot, _) => (spot, u8('?'))))
   for survey, after in charts {
-    found = bodies_in(after)
+    found = parts_in(after, earlier)
     var seen = earlier.map(body => Body { letter: body.letter, ground: Set() })
     for patch, name in names_for(earlier, found) {
       body = found[patch]

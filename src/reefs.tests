@@ -35,13 +35,37 @@ test "the histories match it on a reef that keeps splitting and merging" (seed: 
   expect history.follow(assemble(series)) == model.histories(readings(series))
 }
 
-test "on a reef that doesn't change, murky water shows no growth, loss or sure split" (seed: u64) {
+test "murky water alone shows no growth, loss, split or sure merge" (seed: u64) {
   for colony in history.follow(assemble(random_dives(seed, 0))) {
     for entry in colony.entries {
       expect entry.tally.gained == 0 and entry.tally.lost == 0
       expect entry.status is not :settled | :disappeared
-      expect entry.ties.all(tie => tie.is_in_doubt)
+      expect entry.ties.all(tie => tie.is_in_doubt and tie.relation is :merged_into | :took_in)
     }
+  }
+}
+
+test "on a reef that doesn't change, a colony that was seen whole stays as it is" (seed: u64) {
+  series = random_dives(seed, 0)
+  charts = readings(series)
+  spots = charts[0].keys()
+  reef = Map.of(spots, spot => {
+    (spot, charts.map(chart => chart[spot]).first_where(mark => mark != '?') else u8('.'))
+  })
+
+  colonies = history.follow(assemble(series))
+  for body in model.bodies_in(reef) {
+    sizes = charts.map(chart => body.ground.count(spot => chart[spot] != '?'))
+    seen_whole = sizes.find(body.ground.size) else continue
+
+    // From then on, one history has all that's seen of it, and no other goes on beside that.
+    histories = colonies
+      .filter(colony => body.ground.has(spots[colony.first]))
+      .map(colony => colony.entries.filter(entry => entry.survey >= seen_whole))
+      .filter(entries => entries.any(entry => entry.status is not :absorbed))
+    expect histories.size == 1
+    expect histories[0].map(entry => entry.tally.size) == sizes[seen_whole..]
+    expect histories[0][1..].all(entry => entry.ties.is_empty())
   }
 }
 
