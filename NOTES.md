@@ -11,11 +11,8 @@
 - **May a link skip a survey?** Decided yes, where the ground was unreadable in between: a colony
   keeps its hidden squares, and is linked to coral of its type that's later seen on them. Gains and
   losses are still counted only between one survey and the next.
-- **May murky water alone change a colony's name?** Today it can. In `AAAAAAAA`, `AA?A????`,
-  `AAAAAAAA`, A1 may have split off A2 and then may have merged into it, since A2 got more hidden
-  squares. The alternative is that the older name survives a merge that's in doubt.
-- **Should a doubt be settled by other surveys?** Today it isn't. `AAA`, `A?A`, `A.A` only ever says
-  `may have split`, and `A.A`, `???`, `AAA` says `may have merged`, though both surely happened.
+- **Should a doubt be settled by other surveys?** Today it isn't. `A.A`, `???`, `AAA` says
+  `may have merged`, though that surely happened.
 - **Does a merged colony hand on hidden ground that's cut off from it?** Today it does. In `AAA.AAA`,
   `AAAAA.?`, `......A`, A1 lives on in a square where only A2 was seen. The alternative is that A2
   stays out of sight there.
@@ -33,7 +30,10 @@
 4. Maps are compared only with every shared pin on its own mark, and the way that a later diver
    faced never changes the result.
 5. Touching letters of one type are one colony, and every coral square is in exactly one colony.
+   Patches are one colony just when paths over a colony's ground join them, as README.md describes.
 6. No colony is said to have disappeared while some of its ground is still unreadable.
+7. On a reef that doesn't change, a colony that has once been seen whole keeps its name, and never
+   splits or merges afterwards, whatever silt hides.
 
 ## Other rules
 - A square that goes from one type to another is a loss for the first and a gain for the second. The
@@ -43,9 +43,9 @@
 - Names are passed on from the largest overlap down, counting a colony's hidden squares. A tie goes
   to the older colony, and then to the part that comes first in reading order.
 - A name is never used again. Coral that returns where a colony disappeared is a new colony.
-- After a split or a merge, a colony's hidden squares go with the nearest part of it that was seen,
-  by steps through those squares, and with the oldest of several. Any that no part leads to stay with
-  the colony, or if it merged, go to the one that it overlapped most.
+- After a split or a merge, a colony's hidden squares go with the part of it that was seen and that
+  leads to them, by steps through those squares. Any that no part leads to stay with the colony, or
+  if it merged, go to the one that it overlapped most.
 - `may have` is judged on the parts that split, in the later survey, or that merge, in the earlier
   one. A part's hidden squares count as its own only if none of that part was seen.
 - A pin is compared only with the survey just before, so its digit can be used again after a gap.

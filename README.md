@@ -42,8 +42,13 @@ surveys. A colony's history looks like this:
 - A colony is `new` if all of its ground was seen without it in the survey before, and otherwise
   `first seen`. It's `out of sight` until it's seen again, or all of its ground has been seen without
   it, when it has `disappeared`.
-- In a split or a merge, the name goes with the largest overlap. `may have` means that unreadable
-  squares could be joining the parts that looked separate.
+- Letters of one type that share a side are a patch. Two patches are one colony if a path joins them
+  over the ground that one colony of their type held before the survey, seen or hidden. The path
+  steps side to side, and each of its squares, ends included, is that colony's and now shows its type
+  or is unreadable. Joins chain, even through different colonies' ground, and joined patches count
+  as one part. So `AAA`, `A?A`, `A.A` splits only in survey 3.
+- In a split or a merge, the name goes with the largest overlap. `may have` means that other
+  unreadable squares could be joining the parts that looked separate.
 
 ## What's proved, and what's tested
 

@@ -1,6 +1,6 @@
 // Tells whether the parts in a split or a merge could be joined where the diver couldn't see.
 import ./grid { Kind, Square }
-import ./patches
+import ./patches { Scene }
 import ./tally { View }
 
 // The squares that the giver had, and that the taker is seen on in the next survey. What a colony
@@ -37,7 +37,9 @@ fn HiddenJoins.find_regions(edit self, kind: Kind) {
     if square is :unreadable or square == :coral(kind) { Square.coral(kind) } else { Square.sand }
   })
 
-  for at, patch in patches.group(filled, @width).patch_at {
+  // With nothing left unreadable, only letters that touch are joined.
+  scene = Scene { squares: filled, width: @width, kinds: @kinds, colony_at: @before.colony_at }
+  for at, patch in patches.group(scene).patch_at {
     if @after.squares[at] != :coral(kind) { continue }
     giver = @before.colony_at[at] else continue
     if @kinds[giver] != kind { continue }

@@ -4,7 +4,7 @@ part history_rules, history_proofs
 import ./doubt { HiddenJoins, Part }
 import ./grid { Kind, Square }
 import ./links { Link, Succession }
-import ./patches { Grouping }
+import ./patches { Grouping, Scene }
 import ./site { Layer, Site }
 import ./tally { Tally, View }
 
@@ -113,79 +113,21 @@ fn find_heirs(found: [Link], succession: Succession, named: [Size]) -> Map<Size,
   heirs
 }
 
-// Returns the colony on each square of a new survey, given those in `seen` on its readable ones.
-// A colony's hidden squares go with the nearest part of it that was seen, by steps through those
-// squares, and with the oldest of several. Any that no part leads to stay, or pass to its heir.
-fn Tracker.remember(
+// Returns the colony on each square of a new survey. A colony's hidden squares go with the patch
+// that leads to them. Any that no patch leads to stay, or pass to its heir.
+fn Tracker.place_colonies(
   self,
   squares: [Square],
-  width: Size,
-  take seen: List<Size?>,
+  later: Grouping,
+  named: [Size],
   heirs: Map<Size, Size>,
 ) -> List<Size?> {
-  proved require squares.size == @colony_at.size, seen.size == squares.size
-  proved require every at, square in squares { (square is :coral(_)) == (seen[at] is not none) }
-  claim result.size == squares.size
-  claim every at, square in squares {
-    if square is :unreadable and @colony_at[at] is some(colony) {
-      follows_a_part(self, squares, old seen, at, result[at])
-        or result[at] == (heirs.get(colony) else colony)
-    } else {
-      result[at] == (old seen)[at]
-    }
-  }
-
-  spec shown = seen
-  var reached = List<Size>()
-  for at, holder in @colony_at {
-    invariant every from in reached {
-      from < seen.size and follows_a_part(self, squares, shown, from, seen[from])
-    }
-
-    if holder is some(colony) and squares[at] == :coral(@colonies[colony].kind) { reached.push(at) }
-  }
-
-  reached.sort_by_int(at => seen[at] else panic("all coral is in a colony"))
-  var done = 0
-  while reached.get(done) is some(at) {
-    invariant has_spread_from(self, squares, shown, seen, reached)
-
-    done += 1
-    for side in patches.neighbors(at, width, squares.size) {
-      invariant at < seen.size
-        and seen[at] is not none
-        and follows_a_part(self, squares, shown, at, seen[at])
-
-      next = side else continue
-      if squares[next] is :unreadable
-          and seen[next] is none
-          and @colony_at[next] == @colony_at[at] {
-        seen[next] = seen[at]
-        reached.push(next)
-      }
-    }
-  }
-
-  for at, holder in @colony_at {
-    invariant every other, square in squares {
-      if square is :unreadable and @colony_at[other] is some(colony) {
-        (seen[other] is not none and follows_a_part(self, squares, shown, other, seen[other]))
-          or if other < at {
-            seen[other] == (heirs.get(colony) else colony)
-          } else {
-            seen[other] is none
-          }
-      } else {
-        seen[other] == shown[other]
-      }
-    }
-
-    if squares[at] is :unreadable and seen[at] is none and holder is some(colony) {
-      seen[at] = heirs.get(colony) else colony
-    }
-  }
-
-  seen
+  List.filled_by(squares.size, at => {
+    if later.patch_at[at] is some(patch) { return named[patch] }
+    if squares[at] is not :unreadable { return none }
+    colony = try @colony_at[at]
+    heirs.get(colony) else colony
+  })
 }
 
 // The links to a new survey's patches, the colony that each patch is in, and the one on each
@@ -210,14 +152,15 @@ fn Tracker.hand_over(edit self, squares: [Square], width: Size) -> Handover {
   claim finds_new_colonies(old self, View { squares, colony_at: result.colony_at }, @colonies)
 
   spec was = self
-  later = patches.group(squares, width)
-  found = links.by_strength(links.find(@kinds(), @colony_at, later))
+  kinds = @kinds()
+  scene = Scene { squares, width, kinds, colony_at: @colony_at }
+  later = patches.group(scene)
+  found = links.by_strength(links.find(scene, later))
   succession = links.pass_names(found)
   prove are_matched(was, squares, later, found, succession)
   named = @name_patches(later, succession)
-  seen: List<Size?> = later.patch_at.map(patch => named[try patch])
   heirs = find_heirs(found, succession, named)
-  colony_at = @remember(squares, width, seen, heirs)
+  colony_at = @place_colonies(squares, later, named, heirs)
   proof {
     now = View { squares, colony_at }
     prove shows_names(now, later, named)

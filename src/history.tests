@@ -1,5 +1,5 @@
 import ./dives
-import ./sketch { site_of }
+import ./sketch { first_patches, site_of }
 
 // Follows maps of one row, to which it adds the pins, and returns a line for each colony.
 fn stories(rows: [Str]) -> List<Text> {
@@ -76,13 +76,31 @@ test "a colony that merges into two leaves its hidden ground to the one that it 
   expect stories(mirrored)[2] == "A3: first_seen, present took_in A2, present"
 }
 
-test "after a split, hidden ground goes with the nearest part" {
+test "after a split, hidden ground goes with the part that leads to it" {
   expect stories(["AAAAAAAA", "A????.AA", "AAAAA.AA"])
     == ["A1: first_seen, present split_off A2, present", "A2: broke_away split_from A1, present"]
 }
 
-test "a split or a merge across unreadable squares is in doubt" {
-  expect stories(["AAAA", "A?AA", "AAAA"]) == [
+test "a colony's own hidden ground joins its patches, however long it has been hidden" {
+  expect stories(["AAAA", "A?AA", "AAAA"]) == ["A1: first_seen, present, present"]
+  expect stories(["AAAA", "????", "A??A"]) == ["A1: first_seen, out_of_sight, present"]
+}
+
+test "a path has to start and end on the colony's ground" {
+  expect stories([".AAA.", "A???A"])
+    == ["A1: first_seen, out_of_sight", "A2: settled", "A3: settled"]
+  expect stories(["AAAA.", "A???A"]) == ["A1: first_seen, present", "A2: settled"]
+}
+
+test "a path stays on the ground of one colony, and crosses no other type" {
+  expect stories(["AA??", "??AA", "A??A"])
+    == ["A1: first_seen, out_of_sight, present", "A2: first_seen, present"]
+  expect stories(["AAAAA", "A?B?A"])[0] == "A1: first_seen, present split_off A2"
+  expect stories(["BBB", "A?A"]) == ["B1: first_seen, out_of_sight", "A1: settled", "A2: settled"]
+}
+
+test "a split or a merge is in doubt across unreadable squares that weren't the colony's" {
+  expect stories(["AAAA.../....", "A.AA.../???.", "AAAA.../...."]) == [
     "A1: first_seen, present split_off A2?, present took_in A2?",
     "A2: broke_away split_from A1?, absorbed merged_into A1?",
   ]
@@ -96,7 +114,7 @@ test "a gap that was seen leaves no doubt" {
 // Whether coral on every unreadable square would connect the two squares of type A.
 fn are_joinable(squares: [Square], width: Size, one: Size, other: Size) -> Bool {
   filled = squares.map(square => if square is :unreadable { Square.coral('A') } else { square })
-  patch_at = patches.group(filled, width).patch_at
+  patch_at = first_patches(filled, width).patch_at
   patch_at[one] == patch_at[other]
 }
 

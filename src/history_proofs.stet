@@ -87,45 +87,6 @@ spec fn shows_names(now: View, later: Grouping, named: [Size]) -> Bool {
   }
 }
 
-// The square at `at` has gone with a part of its colony that was seen.
-spec fn follows_a_part(
-  tracker: Tracker,
-  squares: [Square],
-  seen: [Size?],
-  at: Int,
-  taker: Size?,
-) -> Bool {
-  0 <= at < tracker.colony_at.size
-    and tracker.colony_at[at] is some(giver)
-    and giver < tracker.colonies.size
-    and any from in 0..min(tracker.colony_at.size, min(squares.size, seen.size)) {
-      tracker.colony_at[from] == giver
-        and squares[from] == :coral(tracker.colonies[giver].kind)
-        and seen[from] == taker
-    }
-}
-
-// Only hidden squares have changed since `shown`. They, and all that were reached, follow a part.
-spec fn has_spread_from(
-  tracker: Tracker,
-  squares: [Square],
-  shown: [Size?],
-  seen: [Size?],
-  reached: [Size],
-) -> Bool {
-  seen.size == squares.size
-    and shown.size == squares.size
-    and (every at in reached {
-      at < seen.size
-        and seen[at] is not none
-        and follows_a_part(tracker, squares, shown, at, seen[at])
-    })
-    and every at, square in squares {
-      seen[at] == shown[at]
-        or (square is :unreadable and follows_a_part(tracker, squares, shown, at, seen[at]))
-    }
-}
-
 // Each hidden square has gone with a part of its colony, or to its heir, or has stayed.
 spec fn hands_on_hidden(was: Tracker, now: View, heirs: Map<Size, Size>) -> Bool {
   was.colony_at.size == now.squares.size and every at, square in now.squares {

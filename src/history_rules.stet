@@ -55,17 +55,51 @@ spec fn fits_survey(colonies: [Colony], colony_at: [Size?], squares: [Square]) -
   }
 }
 
-// Touching letters of one type are in one colony.
-spec fn joins_touching(now: View, width: Size) -> Bool {
-  width > 0 and every at, square in now.squares {
-    if square is :coral(_) { patches.has_spread(now.squares, width, now.colony_at, at) }
+// A path over the colony's ground can use the square at `at`. The colony held it, seen or hidden,
+// and it now shows the colony's type or is unreadable.
+spec fn is_open_to(was: Tracker, squares: [Square], colony: Int, at: Int) -> Bool {
+  was.colony_at.get(at) is some(some(holder))
+    and holder == colony
+    and colony < was.colonies.size
+    and squares.get(at) is some(square)
+    and (square is :unreadable or square == :coral(was.colonies[colony].kind))
+}
+
+// Two squares share a side, and either show one type or are a step on a path over one colony's
+// ground.
+spec fn is_step(was: Tracker, squares: [Square], width: Int, a: Int, b: Int) -> Bool {
+  width > 0
+    and 0 <= a < squares.size
+    and 0 <= b < squares.size
+    and patches.touch(a, b, width)
+    and ((squares[a] is :coral(_) and squares[a] == squares[b]) or any colony: Size {
+      is_open_to(was, squares, colony, a) and is_open_to(was, squares, colony, b)
+    })
+}
+
+// No step leads from one colony to another. So touching letters of one type are in one colony, and
+// so are patches that a path joins, or a chain of paths.
+spec fn joins_by_steps(was: Tracker, now: View, width: Size) -> Bool {
+  every a in 0..now.squares.size {
+    every b in 0..now.squares.size {
+      if is_step(was, now.squares, width, a, b) { now.colony_at[a] == now.colony_at[b] }
+    }
   }
 }
 
-// What's seen of each colony is in one piece.
-spec fn joins_only_touching(now: View, width: Size) -> Bool {
-  width > 0 and every cut: [Bool] {
-    if patches.is_clean_cut(cut, now.squares, width) {
+// `cut` sorts the squares into two sides, and no step crosses from one to the other.
+spec fn parts_no_step(cut: [Bool], was: Tracker, squares: [Square], width: Size) -> Bool {
+  cut.size == squares.size and every a in 0..squares.size {
+    every b in 0..squares.size {
+      if is_step(was, squares, width, a, b) { cut[a] == cut[b] }
+    }
+  }
+}
+
+// Steps connect all that's seen of each colony, so nothing else joins patches.
+spec fn joins_only_by_steps(was: Tracker, now: View, width: Size) -> Bool {
+  every cut: [Bool] {
+    if parts_no_step(cut, was, now.squares, width) {
       every a in 0..now.squares.size {
         every b in 0..now.squares.size {
           if now.squares[a] is :coral(_)
@@ -104,8 +138,8 @@ spec fn keeps_names_by_overlap(was: Tracker, now: View) -> Bool {
 }
 
 spec fn is_true_ground(was: Tracker, now: View, width: Size) -> Bool {
-  joins_touching(now, width)
-    and joins_only_touching(now, width)
+  joins_by_steps(was, now, width)
+    and joins_only_by_steps(was, now, width)
     and keeps_hidden_ground(was, now)
     and keeps_names_by_overlap(was, now)
 }

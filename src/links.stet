@@ -1,89 +1,84 @@
 // Links the colonies known so far to the patches of a new survey.
-import ./grid { Kind }
-import ./patches { Grouping }
+import ./patches { Grouping, Scene }
 
-// `overlap` counts the squares that the two share, and `square` is the index of one of them.
+// `overlap` counts the colony's squares that the patch is seen on, and `square` is the index of one
+// of them.
 pub data Link { colony: Size, patch: Size, overlap: Size, square: Size }
 
-// Whether a colony and a patch are of one type, and both have the square at this index.
-spec fn meet_at(
-  kinds: [Kind],
-  colony_at: [Size?],
-  later: Grouping,
-  colony: Size,
-  patch: Size,
-  square: Int,
-) -> Bool {
-  0 <= square < min(colony_at.size, later.patch_at.size)
-    and colony_at[square] == colony
+// Whether a colony and a patch are of one type, and the patch is seen on the colony's square at
+// this index.
+spec fn meet_at(scene: Scene, later: Grouping, colony: Size, patch: Size, square: Int) -> Bool {
+  0 <= square < min(scene.squares.size, later.patch_at.size)
+    and scene.squares[square] is :coral(_)
+    and scene.colony_at[square] == colony
     and later.patch_at[square] == patch
-    and colony < kinds.size
+    and colony < scene.kinds.size
     and patch < later.patches.size
-    and kinds[colony] == later.patches[patch].kind
+    and scene.kinds[colony] == later.patches[patch].kind
 }
 
-// Counts the squares before `end` that a colony and a patch share.
+// Counts the colony's squares before `end` that the patch is seen on.
 pub spec fn count_overlap(
-  colony_at: [Size?],
+  scene: Scene,
   patch_at: [Size?],
   colony: Size,
   patch: Size,
   end: Int,
 ) -> Int {
-  range_list(0, min(end, min(colony_at.size, patch_at.size)))
-    .count(at => { colony_at[at] == colony and patch_at[at] == patch })
+  range_list(0, min(end, min(scene.squares.size, patch_at.size))).count(at => {
+    scene.squares[at] is :coral(_) and scene.colony_at[at] == colony and patch_at[at] == patch
+  })
 }
 
-// `kinds` has each colony's type, and `colony_at` has the colony last seen on each square.
-pub fn find(kinds: [Kind], colony_at: [Size?], later: Grouping) -> List<Link> {
-  require colony_at.size == later.patch_at.size
-  claim every link in result {
-    meet_at(kinds, colony_at, later, link.colony, link.patch, link.square)
-  }
+// `later` has the scene's patches.
+pub fn find(scene: Scene, later: Grouping) -> List<Link> {
+  require scene.squares.size == later.patch_at.size
+  claim every link in result { meet_at(scene, later, link.colony, link.patch, link.square) }
 
-  claim every square in 0..colony_at.size {
-    if colony_at[square] is some(colony)
+  claim every square in 0..scene.squares.size {
+    if scene.colony_at[square] is some(colony)
         and later.patch_at[square] is some(patch)
-        and meet_at(kinds, colony_at, later, colony, patch, square) {
+        and meet_at(scene, later, colony, patch, square) {
       any link in result { link.colony == colony and link.patch == patch }
     }
   }
 
-  // A colony and a patch have just one link, which counts all the squares that they share.
+  // A colony and a patch have just one link, which counts all of their overlap.
   claim result.all_distinct(link => (link.colony, link.patch))
   claim every link in result {
     link.overlap
-      == count_overlap(colony_at, later.patch_at, link.colony, link.patch, colony_at.size)
+      == count_overlap(scene, later.patch_at, link.colony, link.patch, scene.squares.size)
   }
 
   var links = Map<(Size, Size), Link>()
-  for square in 0..colony_at.size {
+  for square in 0..scene.squares.size {
     invariant every (colony, patch), link in links {
       link.colony == colony
         and link.patch == patch
-        and meet_at(kinds, colony_at, later, colony, patch, link.square)
+        and meet_at(scene, later, colony, patch, link.square)
     }
 
     invariant every done in 0..square {
-      if colony_at[done] is some(colony)
+      if scene.colony_at[done] is some(colony)
           and later.patch_at[done] is some(patch)
-          and meet_at(kinds, colony_at, later, colony, patch, done) {
+          and meet_at(scene, later, colony, patch, done) {
         links.has((colony, patch))
       }
     }
 
-    invariant every colony in 0..kinds.size {
+    invariant every colony in 0..scene.kinds.size {
       every patch in 0..later.patches.size {
-        if kinds[colony] == later.patches[patch].kind {
+        if scene.kinds[colony] == later.patches[patch].kind {
           (links.get((colony, patch))?.overlap else 0)
-            == count_overlap(colony_at, later.patch_at, colony, patch, square)
+            == count_overlap(scene, later.patch_at, colony, patch, square)
         }
       }
     }
 
-    colony = colony_at[square] else continue
+    if scene.squares[square] is not :coral(_) { continue }
+    colony = scene.colony_at[square] else continue
     patch = later.patch_at[square] else continue
-    if kinds[colony] != later.patches[patch].kind { continue }
+    if scene.kinds[colony] != later.patches[patch].kind { continue }
 
     edit link = links.get_or_insert((colony, patch), Link { colony, patch, overlap: 0, square })
     link.overlap += 1

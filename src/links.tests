@@ -1,11 +1,12 @@
 import ./patches
-import ./sketch { squares_of }
+import ./sketch { first_patches, squares_of }
 
 // Takes two maps of one row, and treats the first one's patches as the colonies.
 fn links_between(before: Str, after: Str) -> List<Link> {
-  earlier = patches.group(squares_of(before), before.size)
-  later = patches.group(squares_of(after), after.size)
-  find(earlier.patches.map(patch => patch.kind), earlier.patch_at, later)
+  earlier = first_patches(squares_of(before), before.size)
+  (squares, kinds) = (squares_of(after), earlier.patches.map(patch => patch.kind))
+  scene = Scene { squares, width: after.size, kinds, colony_at: earlier.patch_at }
+  find(scene, patches.group(scene))
 }
 
 // Returns pairs of a colony and the patch that keeps its name.
@@ -26,6 +27,11 @@ test "being next to a colony, or on one of another type, isn't a link" {
 test "the largest overlap keeps the name" {
   expect names_kept("AAAA", "A.AA") == [(0, 1)]
   expect names_kept("A.AA", "AAAA") == [(1, 0)]
+}
+
+test "joined patches overlap as one, and only where they're seen" {
+  expect names_kept("AAAAAAAA", "AA.A?A?A") == [(0, 1)]
+  expect names_kept("AAAAAAAA", "A???.AA.") == [(0, 1)]
 }
 
 test "a tie goes to the older colony, and then to the first patch" {

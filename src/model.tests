@@ -17,17 +17,16 @@ fn grown(spots: Set<Spot>, within: Set<Spot>) -> Set<Spot> {
   more
 }
 
-// Counts the steps from one set to the other, or returns none if there's no way.
-fn distance(from: Set<Spot>, to: Set<Spot>, within: Set<Spot>) -> Int? {
-  var reached = copy from, steps = 0
+// Whether steps through `within` lead from one set to the other.
+fn leads_to(from: Set<Spot>, to: Set<Spot>, within: Set<Spot>) -> Bool {
+  var reached = copy from
   while not reached.has_any(to) {
     more = grown(reached, within)
-    if more.size == reached.size { return none }
+    if more.size == reached.size { return false }
     reached = more
-    steps += 1
   }
 
-  steps
+  true
 }
 
 fn marked(chart: Chart, mark: u8) -> Set<Spot> {
@@ -57,7 +56,7 @@ fn overlap(one: Body, other: Body) -> Int {
 fn are_joined(one: Body, other: Body, colony: Body, chart: Chart) -> Bool {
   if overlap(one, colony) == 0 or overlap(other, colony) == 0 { return false }
   ways = colony.ground.intersection(marked(chart, colony.letter).union(marked(chart, '?')))
-  distance(one.ground.intersection(ways), other.ground.intersection(ways), ways) is not none
+  leads_to(one.ground.intersection(ways), other.ground.intersection(ways), ways)
 }
 
 // Returns what's seen of each colony: a patch, and all those that a chain of joins leads to.
@@ -100,11 +99,10 @@ fn keeper(spot: Spot, colony: Int, earlier: [Body], seen: [Body], chart: Chart) 
   body = earlier[colony]
   hidden = body.ground.intersection(marked(chart, '?'))
   parts = List.filled_by(seen.size, index => index).filter(index => overlap(body, seen[index]) > 0)
-  near = parts.filter_map(part => {
-    (try distance(body.ground.intersection(seen[part].ground), Set.of([spot]), hidden), part)
-  })
+  for part in parts {
+    if leads_to(body.ground.intersection(seen[part].ground), Set.of([spot]), hidden) { return part }
+  }
 
-  if near.min() is some((_, part)) { return part }
   if not seen[colony].ground.is_empty() { return colony }
   parts.min_by(part => (-overlap(body, seen[part]), seen[part].ground.keys().min() else (0, 0)))
     else colony
@@ -123,7 +121,7 @@ fn as_it_looked(part: Body, chart: Chart) -> Set<Spot> {
 
 fn could_join(one: Body, other: Body, chart: Chart) -> Bool {
   ways = marked(chart, one.letter).union(marked(chart, '?'))
-  distance(as_it_looked(one, chart), as_it_looked(other, chart), ways) is not none
+  leads_to(as_it_looked(one, chart), as_it_looked(other, chart), ways)
 }
 
 fn tally_of(was: Body, now: Body, before: Chart, after: Chart) -> Tally {

@@ -1,9 +1,9 @@
-import ./sketch { squares_of }
+import ./sketch { first_patches, squares_of }
 
 // Draws each square as its patch's index.
 fn numbered(map: Str) -> Text {
   width = map.cut('/').0.size
-  grouping = group(squares_of(map), width)
+  grouping = first_patches(squares_of(map), width)
   marks: List<Text> = grouping.patch_at.map(patch => if patch is some(n) { "{n}" } else { "." })
   marks.chunks(width).map(row => row.join("")).join("/")
 }
@@ -26,6 +26,6 @@ test "the end of a row doesn't touch the start of the next" {
 }
 
 test "a patch knows its type and its first square" {
-  expect group(squares_of(".B/AB"), 2).patches
+  expect first_patches(squares_of(".B/AB"), 2).patches
     == [Patch { kind: 'B', first: 1 }, Patch { kind: 'A', first: 2 }]
 }

@@ -36,8 +36,8 @@ test "words splits and merges" {
 }
 
 test "says which splits are in doubt" {
-  expect told("A1", ["AAAAA.12", "A?A.A.12"])[1]
-    == "shrank by 1; may have split off A2; split off A3"
+  expect told("A1", ["AAAAA.12/........", "A.A.A.12/???....."])[1]
+    == "shrank by 2; may have split off A2; split off A3"
 }
 
 test "colonies are listed by type and number, and placed as in the first map" {

@@ -2,13 +2,13 @@
 # Runs the built program, $PROGRAM, on maps of a million squares, and on a long series of surveys.
 set -eu
 
-# draw SIZE TEST prints a square map, with two pins above it, that has coral wherever TEST holds of
-# row r and column c.
+# draw SIZE TEST [MARK] prints a square map, with two pins above it, that has coral wherever TEST
+# holds of row r and column c, and sand or MARK elsewhere.
 draw() {
-  awk -v size="$1" 'BEGIN {
+  awk -v size="$1" -v mark="${3:-.}" 'BEGIN {
     printf "12"; for (c = 2; c < size; c++) printf "."; print ""
     for (r = 0; r < size; r++) {
-      for (c = 0; c < size; c++) printf "%s", ('"$2"') ? "A" : "."
+      for (c = 0; c < size; c++) printf "%s", ('"$2"') ? "A" : mark
       print ""
     }
   }'
@@ -28,6 +28,13 @@ expect_count 249999 ' split from A1$'
 expect_count 249999 ' merged into A1$'
 expect_count 1 '^  all +1000000 +0 +750000 +250000$'
 expect_count 1 '^  all +250000 +750000 +0 +1000000$'
+
+# With silt in place of the sand, the 250,000 patches stay one colony.
+draw 1000 'r % 2 == 0 && c % 2 == 0' '?' > silted
+"$PROGRAM" solid silted solid > out
+expect_count 1 '^Colony '
+expect_count 2 ' no change seen$'
+expect_count 1 '^ +2 +250000 +0 +0 +750000 +0 '
 
 # 625 colonies settle and disappear, 100 times over.
 draw 50 'r % 2 == 0 && c % 2 == 0' > bloom
