@@ -308,3 +308,60 @@ test "unreadable squares that a colony didn't hold join nothing" with scenarios 
 
     """)
 }
+
+test "a pin that silt hid in the survey before still places a map" with scenarios {
+  expect_report(["1...2/.AA../3...4", "1...2/.AA../?...?", "4...3/.AAA./?...?"], """
+    Surveys
+      1  s1.txt
+      2  s2.txt
+      3  s3.txt  turned 180 degrees clockwise to fit
+
+    {legend}
+
+    Cover from survey 1 to survey 2, in the 11 squares visible in both
+      1  1...2
+      2  .AA..
+      3  ?...?
+
+      type  old  gained  lost  new
+      A       2       0     0    2
+      all     2       0     0    2
+
+    Cover from survey 2 to survey 3, in the 11 squares visible in both
+      1  ?...?
+      2  .AA+.
+      3  3...4
+
+      type  old  gained  lost  new
+      A       2       1     0    3
+      all     2       1     0    3
+
+    Colony A1, found at row 2, column 2
+      survey  size  gained  lost  hidden  revealed
+           1     2       0     0       0         2  first seen
+           2     2       0     0       0         0  no change seen
+           3     3       1     0       0         0  grew by 1
+
+    """)
+}
+
+test "pins that silt hid in the survey before still catch a map that's wrong" with scenarios {
+  (second, third, reason) = each(
+    (
+      "1...2/.AA../?...?",
+      "2...1/..AA./4...3",
+      "the pins would only fit if one map were a mirror image",
+    ),
+    (
+      "1...2/.AA../?...4",
+      "1...2/.AA../..3.4",
+      "pin 3 doesn't agree with the others. If it has moved, write ? in its place",
+    ),
+  )
+  with_tool(() => {
+    expect run_on(["1...2/.AA../3...4", second, third]) == CommandResult {
+      exit_code: 1,
+      stderr: "coralmap: can't align s3.txt with the maps before it: {reason}\n",
+    }
+  })
+}
