@@ -22,14 +22,17 @@ pub fn rectangle_around(spots: [Spot]) -> List<Spot> {
   inside
 }
 
-// Keeps two or more pins, and may add others. A digit that was lost can come back after a gap.
-fn next_pins(edit rng: Rng, earlier: Chart, spots: [Spot]) -> Chart {
-  kept = rng.sample(earlier.keys(), rng.between(2, earlier.size))
-  var pins = Map.of(kept, spot => (spot, earlier[spot]))
-  for digit in "0129".bytes {
+// Shows two or more of the pins that earlier maps `planted`, and may add others. A new pin may take
+// the place of one that isn't shown.
+fn next_pins(edit rng: Rng, edit planted: Map<u8, Spot>, spots: [Spot]) -> Chart {
+  standing = Map.of_pairs(planted.map((digit, spot) => (spot, digit)))
+  shown = rng.sample(standing.keys(), rng.between(2, standing.size))
+  var pins = Map.of(shown, spot => (spot, standing[spot]))
+  for digit in "03479".bytes {
     spot = spots[rng.below(spots.size)]
-    if rng.chance(0.4) and not earlier.values().has(digit) and not pins.has(spot) {
+    if rng.chance(0.3) and not planted.has(digit) and not pins.has(spot) {
       pins[spot] = digit
+      planted[digit] = spot
     }
   }
 
@@ -46,9 +49,9 @@ pub fn random_dives(seed: u64, churn: Int) -> List<Dive> {
   marks = "AAAAAAAAABa.....".bytes
   var reef = Map.of(spots, spot => (spot, marks[rng.below(marks.size)]))
   first_pins = rng.sample(spots, 2)
-  var pins = Map.of_pairs([(first_pins[0], u8('1')), (first_pins[1], u8('2'))])
+  var planted = Map.of_pairs([(u8('1'), first_pins[0]), (u8('2'), first_pins[1])])
   for index in 0..rng.between(2, 6) {
-    pins = next_pins(edit rng, pins, spots)
+    pins = next_pins(edit rng, edit planted, spots)
     murk = rng.below(5)
     mapped = rectangle_around(pins.keys() + rng.sample(spots, rng.below(min(spots.size, 10))))
     chart = Map.of(mapped, spot => {

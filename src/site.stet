@@ -33,19 +33,56 @@ spec fn are_moved(pins: Map<Pin, Point>, placement: Placement, moved: Map<Pin, P
   }
 }
 
-// Two maps share at least two pins, and as they're placed, agree on where each of those is.
+// As two maps are placed, they agree on where each pin that they share is.
 spec fn pins_meet(
   earlier: Survey,
   earlier_placement: Placement,
   later: Survey,
   placement: Placement,
 ) -> Bool {
-  count_shared(later.pins, earlier.pins) >= 2 and every pin, from in later.pins {
+  every pin, from in later.pins {
     every to: Point {
       if earlier.pins.get(pin) is some(mark) {
         lands(placement, from, to) == lands(earlier_placement, mark, to)
       }
     }
+  }
+}
+
+// One of the first `count` maps has this pin.
+spec fn was_shown(surveys: [Survey], count: Int, pin: Pin) -> Bool {
+  any i in 0..min(count, surveys.size) { surveys[i].pins.has(pin) }
+}
+
+// The maps before the one at `index` lie as `placements` has them. They showed two or more of its
+// pins, and `placement` puts each of those on its mark.
+spec fn fits_earlier(
+  surveys: [Survey],
+  placements: [Placement],
+  index: Int,
+  placement: Placement,
+) -> Bool {
+  0 <= index < surveys.size
+    and index <= placements.size
+    and surveys[index].pins.entry_list().count(entry => was_shown(surveys, index, entry.key)) >= 2
+    and every i in 0..index {
+      pins_meet(surveys[i], placements[i], surveys[index], placement)
+    }
+}
+
+// The first map stays as it was drawn, and each other one that's placed lies where its pins say.
+spec fn are_aligned(surveys: [Survey], placements: [Placement]) -> Bool {
+  placements.first() == Placement {} and every index in 1..placements.size {
+    fits_earlier(surveys, placements, index, placements[index])
+  }
+}
+
+// The maps before the one at `index` are aligned, and no turn and shift fits it to them.
+spec fn is_first_misfit(surveys: [Survey], index: Int) -> Bool {
+  index < surveys.size and any placements: [Placement] {
+    placements.size == index
+      and are_aligned(surveys, placements)
+      and every placement: Placement { not fits_earlier(surveys, placements, index, placement) }
   }
 }
 
@@ -58,12 +95,8 @@ fn move_pins(pins: Map<Pin, Point>, placement: Placement) -> Map<Pin, Point> {
 // Each map is aligned with the one before it, so pins can be lost and replaced over the years.
 fn place_all(surveys: [Survey]) -> List<Placement> {
   require surveys.size > 0
-  claim if succeeds { result.size == surveys.size and result[0] == Placement {} }
-  claim if succeeds {
-    every i in 1..surveys.size {
-      pins_meet(surveys[i - 1], result[i - 1], surveys[i], result[i])
-    }
-  }
+  claim if succeeds { result.size == surveys.size and are_aligned(surveys, result) }
+  claim if fails Misaligned(refusal) { is_first_misfit(surveys, refusal.index) }
 
   var placements: List<Placement> = [Placement {}]
   for index in 1..surveys.size {
@@ -121,21 +154,13 @@ fn lay(map: Grid, placement: Placement, frame: Frame) -> List<Square> {
 pub fn assemble(surveys: [Survey]) -> Site {
   require surveys.size > 0
 
-  // The first map stays as it was drawn, and each other one lies where its pins say.
+  // A series is accepted just when each map fits the pins that the ones before it showed.
   claim if succeeds {
-    result.layers.size == surveys.size and result.layers[0].placement == Placement {}
+    result.layers.size == surveys.size
+      and are_aligned(surveys, result.layers.map(layer => layer.placement))
   }
 
-  claim if succeeds {
-    every i in 1..surveys.size {
-      pins_meet(
-        surveys[i - 1],
-        result.layers[i - 1].placement,
-        surveys[i],
-        result.layers[i].placement,
-      )
-    }
-  }
+  claim if fails Misaligned(refusal) { is_first_misfit(surveys, refusal.index) }
 
   claim if succeeds {
     every i, layer in result.layers {

@@ -1,4 +1,6 @@
+import random
 import ./align { Turn }
+import ./dives { Dive, rectangle_around }
 import ./sketch { site_of, squares_of }
 
 test "a map is laid the same whichever way its diver faced" {
@@ -25,5 +27,64 @@ test "names the survey that doesn't fit" {
   expect site_of(["12.", "123", ".23", "1.3"]) fails Misaligned {
     index: 3,
     mismatch: :too_few_pins(1),
+  }
+}
+
+// Returns five maps of a reef with six pins. Each is turned, and silt hides some of its pins. Now
+// and then one is a mirror image, or a pin has moved.
+fn careless_surveys(seed: u64) -> List<Survey> {
+  var rng = random.new(seed)
+  spots = rectangle_around([(1, 1), (3, 4)])
+  var planted = rng.sample(spots, 6)
+  List.filled_by(5, _ => {
+    if rng.chance(0.15) {
+      planted[rng.below(planted.size)] = spots[rng.below(spots.size)]
+    }
+
+    is_mirrored = rng.chance(0.15)
+    var chart = Map.of(spots, spot => (spot, u8('?')))
+    for pin, (row, column) in planted {
+      if rng.chance(0.65) {
+        chart[(row, if is_mirrored { 5 - column } else { column })] = '0' + u8(pin)
+      }
+    }
+
+    survey.parse(Dive { chart, turns: rng.below(4) }.file().utf8_lossy())
+  })
+}
+
+// Tries every turn and shift that could matter for such maps, and returns where the pins land.
+fn plain_fit(pins: Map<Pin, Point>, marks: Map<Pin, Point>) -> Map<Pin, Point>? {
+  shared = pins.keys().filter(pin => marks.has(pin))
+  if shared.size < 2 { return none }
+
+  var turned = copy pins
+  for _ in 0..4 {
+    for (down, right) in rectangle_around([(-18, -18), (18, 18)]) {
+      if shared.all(pin => {
+        marks[pin] == Point { row: turned[pin].row + down, column: turned[pin].column + right }
+      }) {
+        for _, edit at in turned { at = Point { row: at.row + down, column: at.column + right } }
+        return turned
+      }
+    }
+
+    for _, edit at in turned { at = Point { row: at.column, column: -at.row } }
+  }
+
+  none
+}
+
+test "a map is accepted just when its pins fit all that earlier maps showed" (seed: u64) {
+  surveys = careless_surveys(seed)
+  var marks = copy surveys[0].pins
+  for last in 1..surveys.size {
+    landed = plain_fit(surveys[last].pins, marks) else {
+      expect assemble(surveys) fails Misaligned { index, .. } and index == last
+      return
+    }
+
+    expect assemble(surveys[..=last]).layers[last].pins == landed
+    for pin, point in landed { marks[pin] = point }
   }
 }
