@@ -16,9 +16,6 @@
 - **Does a merged colony hand on hidden ground that's cut off from it?** Today it does. In `AAA.AAA`,
   `AAAAA.?`, `......A`, A1 lives on in a square where only A2 was seen. The alternative is that A2
   stays out of sight there.
-- **Should a pin count if only an earlier survey has it?** Today it doesn't. So after silt hides some
-  pins, the next map can be refused, or a mirror image accepted, where older pins would have settled
-  it. The alternative is to remember every pin, and then a digit couldn't be used again.
 - **Should maps that hardly overlap be refused?** Today they aren't, and memory and the report follow
   the rectangle around them all. Two strips of 8,000 squares' length at right angles take 2 GB. The
   alternative is to require that every map covers the same square.
@@ -34,6 +31,8 @@
 6. No colony is said to have disappeared while some of its ground is still unreadable.
 7. On a reef that doesn't change, a colony that has once been seen whole keeps its name, and never
    splits or merges afterwards, whatever silt hides.
+8. A map is accepted just when a turn and a shift put all of its pins that any earlier map showed,
+   two at least, on their marks.
 
 ## Other rules
 - A square that goes from one type to another is a loss for the first and a gain for the second. The
@@ -48,7 +47,7 @@
   if it merged, go to the one that it overlapped most.
 - `may have` is judged on the parts that split, in the later survey, or that merge, in the earlier
   one. A part's hidden squares count as its own only if none of that part was seen.
-- A pin is compared only with the survey just before, so its digit can be used again after a gap.
+- A refusal of the second map names the first. From the third on, it says `the maps before it`.
 - Ground above or left of the first map has rows and columns of 0 and below.
 - A map of changes covers the smallest rectangle that holds all the maps, and shows the later
   survey's pins. Its columns aren't numbered, and the first may lie left of column 1.

@@ -21,9 +21,13 @@ closed pipe, as with `| head`, ends it quietly with 141.
     3.......
 
 A letter is a type of coral, `.` is sand, `?` is unreadable, and a digit is a marker pin. All rows
-have the same length. A map may be turned by quarter turns or shifted, and has to share at least two
-pins with the one before it. A mirror image is caught only if they share three that aren't in a line.
-With just two, swapped digits aren't caught either.
+have the same length. A map may be turned by quarter turns or shifted. It has to share at least two
+pins with the earlier maps taken together, and every shared pin has to be on its mark. A mirror image
+is caught only if they share three that aren't in a line. With just two, swapped digits aren't caught
+either.
+
+A digit means the same spot for the whole series. So a pin that was moved or replaced needs a digit
+that no earlier map used.
 
 ## The report
 

@@ -41,9 +41,10 @@ fn read_survey(file: cli.File) -> survey.Survey {
 fn run(options: Options) {
   names: List<Text> = options.maps.map(file => "{file.text()}")
   aligned = site.assemble(options.maps.map(read_survey)) catch site.Misaligned(e) {
+    earlier: Str = if e.index == 1 { names[0] } else { "the maps before it" }
     fail Failure {
       trouble: :bad_map,
-      message: "can't align {names[e.index]} with {names[e.index - 1]}: {e.mismatch.message()}",
+      message: "can't align {names[e.index]} with {earlier}: {e.mismatch.message()}",
     }
   }
 

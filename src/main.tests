@@ -74,7 +74,7 @@ test "maps that can't be aligned end the run with 1" with scenarios {
   })
 }
 
-test "a refusal names the two maps, and says what's wrong with the pins" with scenarios {
+test "a refusal names the map, and says what's wrong with the pins" with scenarios {
   (map, reason) = each(
     ("2.1\n...\n..3", "the pins would only fit if one map were a mirror image"),
     ("1.2\n3..", "pin 3 doesn't agree with the others. If it has moved, write ? in its place"),
@@ -85,7 +85,7 @@ test "a refusal names the two maps, and says what's wrong with the pins" with sc
     write_file("august", map)
     expect run_command("june july august") == CommandResult {
       exit_code: 1,
-      stderr: "coralmap: can't align august with july: {reason}\n",
+      stderr: "coralmap: can't align august with the maps before it: {reason}\n",
     }
   })
 }

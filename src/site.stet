@@ -8,7 +8,7 @@ pub data Layer { placement: Placement, squares: List<Square>, pins: Map<Pin, Poi
 
 pub data Site { frame: Frame, layers: List<Layer> }
 
-// The survey at this index couldn't be aligned with the one before it.
+// The survey at this index couldn't be aligned with those before it.
 pub data Misaligned { index: Size, mismatch: Mismatch }
 
 // Each square of the map is where the placement puts it, and all other ground is unreadable.
@@ -92,24 +92,21 @@ fn move_pins(pins: Map<Pin, Point>, placement: Placement) -> Map<Pin, Point> {
   Map.of_pairs(pins.map((pin, point) => (pin, placement.move(point))))
 }
 
-// Each map is aligned with the one before it, so pins can be lost and replaced over the years.
+// Each map is aligned with all the pins that were shown before it, so a digit means one spot for
+// the whole series.
 fn place_all(surveys: [Survey]) -> List<Placement> {
   require surveys.size > 0
   claim if succeeds { result.size == surveys.size and are_aligned(surveys, result) }
   claim if fails Misaligned(refusal) { is_first_misfit(surveys, refusal.index) }
 
   var placements: List<Placement> = [Placement {}]
+  var marks = copy surveys[0].pins
   for index in 1..surveys.size {
-    fixed = move_pins(surveys[index - 1].pins, placements[index - 1])
-    placement = align.align(surveys[index].pins, fixed) catch mismatch {
+    placement = align.align(surveys[index].pins, marks) catch mismatch {
       fail Misaligned { index, mismatch }
     }
 
-    proof count_same(
-      surveys[index].pins.entry_list(),
-      entry => fixed.has(entry.key),
-      entry => surveys[index - 1].pins.has(entry.key),
-    )
+    for pin, point in surveys[index].pins { marks[pin] = placement.move(point) }
     placements.push(placement)
   }
 

@@ -23,8 +23,17 @@ test "alignment carries on through pins that are lost and replaced" {
   expect site.layers[2].squares == squares_of(".A./?B?")
 }
 
+test "a map's two pins may come from different earlier maps" {
+  expect site_of(["12.", "123", ".23", "3.1"]).layers[3].placement.turn == :half
+}
+
+test "a replaced pin needs a new digit, even after a gap" {
+  expect site_of(["123.", "12..", "12.4"]).layers.size == 3
+  expect site_of(["123.", "12..", "12.3"]) fails Misaligned { index: 2, mismatch: :stray_pin(3) }
+}
+
 test "names the survey that doesn't fit" {
-  expect site_of(["12.", "123", ".23", "1.3"]) fails Misaligned {
+  expect site_of(["12.", "123", ".23", "1.4"]) fails Misaligned {
     index: 3,
     mismatch: :too_few_pins(1),
   }
