@@ -61,14 +61,12 @@ into the report. They hold for all inputs, on calls that finish. Indexes and sum
 safe are checked at run time, and nothing is proved about time or memory.
 
 **Alignment**
-- Proved: a map is accepted only if it shares at least two pins with the one before, and all of
-  those are on their marks. Each of its squares then lies where that turn and shift put it, and all
-  other ground is unreadable. The first map isn't moved.
-- Proved: two pins on different squares allow only one turn and shift. Given two or more shared
-  pins, the search fails only if none fits.
-- Only tested: that a whole series of maps that fit is accepted, that the results are the same
-  whichever way later divers faced, that the maps of changes are no larger than they need be, and the
-  reason that's given for a refusal.
+- Proved: a map is accepted just when a turn and a shift put all of its pins that any earlier map
+  showed, two at least, on their marks. Each of its squares then lies where that turn and shift put
+  it, and all other ground is unreadable. The first map isn't moved.
+- Proved: two pins on different squares allow only one turn and shift.
+- Only tested: that the results are the same whichever way later divers faced, that the maps of
+  changes are no larger than they need be, and the reason that's given for a refusal.
 
 **Cover**
 - Proved: each type that either survey shows is counted once, in the order of the letters. Over the
@@ -81,7 +79,8 @@ safe are checked at run time, and nothing is proved about time or memory.
 **Colonies and their histories**, whose rules are in [src/history_rules.stet](src/history_rules.stet)
 - Proved: after each survey, a square is in a colony just if it showed coral when it was last
   readable. That colony is of the same type, and hasn't ended. Two squares that are seen are in the
-  same colony just when touching letters of one type connect them.
+  same colony just when touching letters of one type and paths over a colony's ground connect them.
+  A hidden square that such a path leads to is in that colony too.
 - Proved: a colony is seen again, splits or merges only when coral of its type overlaps its ground,
   and each such overlap between two colonies is in both of their histories, as the right kind of
   split or merge. A hidden square stays with its colony, or goes to one that overlaps it in that way.
@@ -92,10 +91,11 @@ safe are checked at run time, and nothing is proved about time or memory.
   letter and number.
 - Proved of each step alone: overlaps are true counts, and names pass from the largest overlap down.
   That the histories' names come from those steps is only tested.
-- Only tested: which of several overlapping colonies gets a hidden square, when a split or a merge
-  says `may have`, the order in which colonies are numbered, and that an entry lists its splits and
-  merges in order and only once.
+- Only tested: which of several overlapping colonies gets a hidden square that no path leads to,
+  when a split or a merge says `may have`, the order in which colonies are numbered, and that an
+  entry lists its splits and merges in order and only once.
 
 Reading maps, and wording and printing the report, are only tested. The whole report is compared with
 a plain model's on random reefs of up to 10 by 10 squares, where each diver maps a different part and
-faces any way, and pins are lost and replaced. The built program is run on maps of a million squares.
+faces any way, and pins are hidden, found again and replaced. The built program is run on maps of a
+million squares.

@@ -1,5 +1,7 @@
 // Lays a series of surveys on the same ground, facing the way that the first one does.
-import ./align { Mismatch, Placement, count_shared, lands, source_of }
+part site_proofs
+
+import ./align { Mismatch, Placement, count_shared, hits_marks, lands, source_of }
 import ./grid { Frame, Grid, Point, Square }
 import ./survey { Pin, Survey }
 
@@ -86,6 +88,12 @@ spec fn is_first_misfit(surveys: [Survey], index: Int) -> Bool {
   }
 }
 
+fn add_marks(edit marks: Map<Pin, Point>, pins: Map<Pin, Point>, placement: Placement) {
+  claim are_added(old marks, pins, placement, marks)
+
+  for pin, point in pins { marks[pin] = placement.move(point) }
+}
+
 fn move_pins(pins: Map<Pin, Point>, placement: Placement) -> Map<Pin, Point> {
   claim are_moved(pins, placement, result)
 
@@ -102,11 +110,17 @@ fn place_all(surveys: [Survey]) -> List<Placement> {
   var placements: List<Placement> = [Placement {}]
   var marks = copy surveys[0].pins
   for index in 1..surveys.size {
+    invariant placements.size == index and are_aligned(surveys, placements)
+    invariant are_the_marks(marks, surveys, placements)
+
+    proof marks_stand_for_maps(marks, surveys, placements)
     placement = align.align(surveys[index].pins, marks) catch mismatch {
       fail Misaligned { index, mismatch }
     }
 
-    for pin, point in surveys[index].pins { marks[pin] = placement.move(point) }
+    spec earlier = marks
+    add_marks(edit marks, surveys[index].pins, placement)
+    proof marks_carry_on(earlier, marks, surveys, placements, placement)
     placements.push(placement)
   }
 
