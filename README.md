@@ -89,6 +89,9 @@ safe are checked at run time, and nothing is proved about time or memory.
   status: new, first seen, split from another, present, out of sight, merged or disappeared. So it
   hasn't disappeared while any square that it holds is unreadable. No two colonies have the same
   letter and number.
+- Proved, in [src/history_silt.stet](src/history_silt.stet): on a reef that doesn't change, a colony
+  that has once been seen whole keeps its name, and never splits or merges afterwards, whatever silt
+  hides.
 - Proved of each step alone: overlaps are true counts, and names pass from the largest overlap down.
   That the histories' names come from those steps is only tested.
 - Only tested: which of several overlapping colonies gets a hidden square that no path leads to,

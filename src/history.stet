@@ -1,5 +1,5 @@
 // Follows each colony through the surveys of a site.
-part history_rules, history_proofs
+part history_rules, history_proofs, history_silt
 
 import ./doubt { HiddenJoins, Part }
 import ./grid { Kind, Square }

@@ -176,6 +176,7 @@ proof fn ground_follows_links(
   claim keeps_hidden_ground(was, now)
   claim keeps_names_by_overlap(was, now)
   claim tells_survivors(found, succession, named, was, now)
+  claim renames_nothing(was, now)
 
   prove every colony, _ in succession.of_colony { is_linked(was, now, colony, colony) }
 }

@@ -137,11 +137,21 @@ spec fn keeps_names_by_overlap(was: Tracker, now: View) -> Bool {
   }
 }
 
+// A colony doesn't lose its name while a part of it gets a new one.
+spec fn renames_nothing(was: Tracker, now: View) -> Bool {
+  every giver: Size {
+    every taker: Size {
+      if is_linked(was, now, giver, taker) { is_seen(now, giver) or taker < was.colonies.size }
+    }
+  }
+}
+
 spec fn is_true_ground(was: Tracker, now: View, width: Size) -> Bool {
   joins_by_steps(was, now, width)
     and joins_only_by_steps(was, now, width)
     and keeps_hidden_ground(was, now)
     and keeps_names_by_overlap(was, now)
+    and renames_nothing(was, now)
 }
 
 // What a link between two colonies is called by the giver, and by the taker.

@@ -1,0 +1,202 @@
+// Proves from history_rules.stet that silt can't disturb a colony that has been seen whole.
+part of history
+
+// A colony as it really is, on a reef that doesn't change. `has` marks its squares, and `spot` is
+// one of them.
+spec data Body { reef: List<Square>, width: Size, kind: Kind, has: List<Bool>, spot: Size }
+
+// The body is of one type, and leaves out no letter of that type that touches it.
+spec fn is_closed(body: Body) -> Bool {
+  body.width > 0 and body.has.size == body.reef.size and every a, square in body.reef {
+    if body.has[a] {
+      square == :coral(body.kind) and every b, other in body.reef {
+        if patches.touch(a, b, body.width) and other == square { body.has[b] }
+      }
+    }
+  }
+}
+
+// `cut` sorts the squares into two sides, and parts none of the body's that touch.
+spec fn parts_no_neighbors(cut: [Bool], body: Body) -> Bool {
+  body.width > 0 and cut.size == body.has.size and every a in 0..cut.size {
+    every b in 0..cut.size {
+      if body.has[a] and body.has[b] and patches.touch(a, b, body.width) { cut[a] == cut[b] }
+    }
+  }
+}
+
+// The body is all that touching letters of its type connect to its spot, and no more.
+spec fn is_real_colony(body: Body) -> Bool {
+  is_closed(body) and body.spot < body.has.size and body.has[body.spot] and every cut: [Bool] {
+    if parts_no_neighbors(cut, body) {
+      every at, is_in in body.has {
+        if is_in { cut[at] == cut[body.spot] }
+      }
+    }
+  }
+}
+
+// The survey shows the reef as it is, wherever it can be read.
+spec fn is_view_of(squares: [Square], reef: [Square]) -> Bool {
+  squares.size == reef.size
+    and every at, square in squares { square is :unreadable or square == reef[at] }
+}
+
+spec fn is_seen_whole(body: Body, squares: [Square]) -> Bool {
+  body.has.size == squares.size and every at, square in squares {
+    if body.has[at] { square is not :unreadable }
+  }
+}
+
+// The colony's ground is the body, no more and no less.
+spec fn holds_just(tracker: Tracker, colony: Size, body: Body) -> Bool {
+  colony < tracker.colonies.size
+    and tracker.colonies[colony].kind == body.kind
+    and tracker.colony_at.size == body.has.size
+    and every at, holder in tracker.colony_at { (holder == colony) == body.has[at] }
+}
+
+// In this survey the colony keeps its name, and neither splits nor merges.
+spec fn is_undisturbed(was: Tracker, next: Tracker, survey: Int, colony: Size) -> Bool {
+  was.colonies.get(colony) is some(earlier)
+    and next.colonies.get(colony) is some(later)
+    and (later.kind, later.number) == (earlier.kind, earlier.number)
+    and later.entries.last() is some(entry)
+    and entry.survey == survey
+    and entry.status is :present | :out_of_sight
+    and entry.ties.is_empty()
+}
+
+// A colony that was seen whole in the survey at `whole` has just its own ground in each `survey`
+// from then on. It keeps its name, and never splits or merges afterwards. `follow` claims that its
+// histories come from such a run of stages.
+pub proof fn silt_disturbs_no_whole_colony(
+  stages: [Tracker],
+  layers: [Layer],
+  unseen: [Square],
+  body: Body,
+  whole: Size,
+  survey: Size,
+) {
+  require is_true_run(stages, layers, body.width, unseen), is_real_colony(body)
+  require every layer in layers { is_view_of(layer.squares, body.reef) }
+  require whole <= survey < layers.size, is_seen_whole(body, layers[whole].squares)
+  decreases survey
+  claim stages[whole + 1].colony_at.get(body.spot) is some(some(colony))
+    and holds_just(stages[survey + 1], colony, body)
+    and (survey == whole or is_undisturbed(stages[survey], stages[survey + 1], survey, colony))
+
+  (was, next, after) = (stages[survey], stages[survey + 1], layers[survey].squares)
+  before = if survey == 0 { unseen } else { layers[survey - 1].squares }
+  prove is_true_step(was, next, survey, before, after, body.width)
+  now = View { squares: after, colony_at: next.colony_at }
+  no_colony_ever_crosses_the_edge(stages, layers, unseen, body, survey + 1)
+  if survey == whole {
+    steps_unite_the_body(was, now, body)
+  } else {
+    silt_disturbs_no_whole_colony(stages, layers, unseen, body, whole, survey - 1)
+    if stages[whole + 1].colony_at.get(body.spot) is some(some(colony)) {
+      body_stays_with_its_colony(was, next, now, body, colony)
+      same_ground_is_undisturbed(was, next, survey, before, after, body, colony)
+    }
+  }
+}
+
+// No colony has ground both in the body and outside it.
+spec fn keeps_to_one_side(colony_at: [Size?], body: Body) -> Bool {
+  every a in 0..min(colony_at.size, body.has.size) {
+    every b in 0..min(colony_at.size, body.has.size) {
+      if colony_at[a] is not none and colony_at[a] == colony_at[b] { body.has[a] == body.has[b] }
+    }
+  }
+}
+
+spec fn has_known_holders(tracker: Tracker) -> Bool {
+  every holder in tracker.colony_at {
+    if holder is some(colony) { colony < tracker.colonies.size }
+  }
+}
+
+proof fn no_colony_crosses_the_edge(was: Tracker, next: Tracker, now: View, body: Body) {
+  require has_known_holders(was), fits_survey(next.colonies, now.colony_at, now.squares)
+  require is_true_ground(was, now, body.width), is_view_of(now.squares, body.reef)
+  require is_closed(body), keeps_to_one_side(was.colony_at, body)
+  claim keeps_to_one_side(now.colony_at, body)
+
+  prove parts_no_step(body.has, was, now.squares, body.width)
+}
+
+proof fn no_colony_ever_crosses_the_edge(
+  stages: [Tracker],
+  layers: [Layer],
+  unseen: [Square],
+  body: Body,
+  count: Size,
+) {
+  require is_true_run(stages, layers, body.width, unseen), count <= layers.size, is_closed(body)
+  require every layer in layers { is_view_of(layer.squares, body.reef) }
+  decreases count
+  claim keeps_to_one_side(stages[count].colony_at, body) and has_known_holders(stages[count])
+
+  if count > 0 {
+    no_colony_ever_crosses_the_edge(stages, layers, unseen, body, count - 1)
+    now = View { squares: layers[count - 1].squares, colony_at: stages[count].colony_at }
+    no_colony_crosses_the_edge(stages[count - 1], stages[count], now, body)
+  }
+}
+
+// If each two of the body's squares that touch are a step, they're all in one colony.
+proof fn steps_unite_the_body(was: Tracker, now: View, body: Body) {
+  require joins_by_steps(was, now, body.width), is_real_colony(body)
+  require now.squares.size == body.has.size
+  require every a in 0..body.has.size {
+    every b in 0..body.has.size {
+      if body.has[a] and body.has[b] and patches.touch(a, b, body.width) {
+        is_step(was, now.squares, body.width, a, b)
+      }
+    }
+  }
+
+  claim every at, is_in in body.has {
+    if is_in { now.colony_at[at] == now.colony_at[body.spot] }
+  }
+
+  prove parts_no_neighbors(now.colony_at.map(holder => holder == now.colony_at[body.spot]), body)
+}
+
+proof fn body_stays_with_its_colony(
+  was: Tracker,
+  next: Tracker,
+  now: View,
+  body: Body,
+  colony: Size,
+) {
+  require now.colony_at == next.colony_at, fits_survey(next.colonies, next.colony_at, now.squares)
+  require is_true_ground(was, now, body.width), keeps_to_one_side(next.colony_at, body)
+  require is_view_of(now.squares, body.reef), is_real_colony(body), holds_just(was, colony, body)
+  claim every at, holder in next.colony_at { (holder == colony) == body.has[at] }
+
+  prove every at, is_in in body.has {
+    if is_in { is_open_to(was, now.squares, colony, at) }
+  }
+
+  steps_unite_the_body(was, now, body)
+  prove now.colony_at[body.spot] == colony
+}
+
+proof fn same_ground_is_undisturbed(
+  was: Tracker,
+  next: Tracker,
+  survey: Int,
+  before: [Square],
+  after: [Square],
+  body: Body,
+  colony: Size,
+) {
+  require is_true_step(was, next, survey, before, after, body.width), lives_on_its_ground(was)
+  require is_real_colony(body), holds_just(was, colony, body), next.colony_at.size == body.has.size
+  require every at, holder in next.colony_at { (holder == colony) == body.has[at] }
+  claim holds_just(next, colony, body) and is_undisturbed(was, next, survey, colony)
+
+  prove not was.colonies[colony].has_ended()
+}
