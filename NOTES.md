@@ -1,24 +1,7 @@
 # Notes
 
 ## Open questions about the spec
-- **Do letters that meet only at a corner touch?** Decided no: they have to share a side.
-- **Does a map have to be square, and the same size each time?** Decided no. Any rectangle will
-  do, and ground that a map leaves out is unreadable in that survey.
-- **What is under a pin?** Decided that nobody can tell, so a pin's square is unreadable.
-- **What if the pins don't quite agree?** Decided to refuse the map. A best fit that was one square
-  out would show as growth along one edge of every colony, and as loss along the other.
-- **Is `a` the same coral as `A`?** Decided no, which allows 52 types.
-- **May a link skip a survey?** Decided yes, where the ground was unreadable in between: a colony
-  keeps its hidden squares, and is linked to coral of its type that's later seen on them. Gains and
-  losses are still counted only between one survey and the next.
-- **Should a doubt be settled by other surveys?** Today it isn't. `A.A`, `???`, `AAA` says
-  `may have merged`, though that surely happened.
-- **Does a merged colony hand on hidden ground that's cut off from it?** Today it does. In `AAA.AAA`,
-  `AAAAA.?`, `......A`, A1 lives on in a square where only A2 was seen. The alternative is that A2
-  stays out of sight there.
-- **Should maps that hardly overlap be refused?** Today they aren't, and memory and the report follow
-  the rectangle around them all. Two strips of 8,000 squares' length at right angles take 2 GB. The
-  alternative is to require that every map covers the same square.
+None.
 
 ## Rules that must always hold
 1. An unreadable square never counts as growth or loss.
@@ -35,6 +18,12 @@
    two at least, on their marks.
 
 ## Other rules
+- Letters that meet only at a corner don't touch.
+- A map can be any rectangle. Ground that it leaves out is unreadable in that survey.
+- A pin's square is unreadable.
+- `a` is another type of coral than `A`, which allows 52 types.
+- A colony keeps its hidden squares, and is linked to coral of its type that's later seen on them,
+  however many surveys lie between. Gains and losses are counted only from one survey to the next.
 - A square that goes from one type to another is a loss for the first and a gain for the second. The
   `all` row adds up the types, so it counts both.
 - A gain goes to the colony that has the square now, and a loss to the one that had it. Squares that

@@ -54,6 +54,15 @@ surveys. A colony's history looks like this:
 - In a split or a merge, the name goes with the largest overlap. `may have` means that other
   unreadable squares could be joining the parts that looked separate.
 
+## Limits
+
+- A `may have` is never revised by another survey. `A.A`, `???`, `AAA` says `may have merged`, though
+  that surely happened.
+- A merged colony inherits the other's hidden ground, even where it's cut off. In `AAA.AAA`,
+  `AAAAA.?`, `......A`, A1 lives on in a square where only A2 was seen.
+- Maps that hardly overlap are accepted, and memory and the report grow with the rectangle around
+  them all. Two strips of 8,000 squares at right angles take about 2 GB.
+
 ## What's proved, and what's tested
 
 The proofs begin with maps that have been read, and end with the counts, marks and histories that go
