@@ -33,7 +33,7 @@ fn Scene.carries_paths(self, at: Size) -> Bool {
 }
 
 // Whether two squares belong together, if they share a side.
-pub fn Scene.binds(self, a: Size, b: Size) -> Bool {
+fn Scene.binds(self, a: Size, b: Size) -> Bool {
   require a < @squares.size, b < @squares.size
 
   (@squares[a] is :coral(_) and @squares[a] == @squares[b])
@@ -62,7 +62,7 @@ pub spec fn has_first_squares(squares: [Square], patches: [Patch], patch_at: [Si
 }
 
 // The square at `at` was a colony's, and its patch has a letter on that colony's ground.
-pub spec fn is_anchored(scene: Scene, patch_at: [Size?], at: Int) -> Bool {
+spec fn is_anchored(scene: Scene, patch_at: [Size?], at: Int) -> Bool {
   scene.colony_at[at] is some(colony) and any from in 0..scene.squares.size {
     patch_at[from] == patch_at[at]
       and scene.colony_at[from] == colony
@@ -72,14 +72,14 @@ pub spec fn is_anchored(scene: Scene, patch_at: [Size?], at: Int) -> Bool {
 }
 
 // All the squares that the one at `at` touches and is bound to are in its patch.
-pub spec fn has_spread(scene: Scene, patch_at: [Size?], at: Size) -> Bool {
+spec fn has_spread(scene: Scene, patch_at: [Size?], at: Size) -> Bool {
   every other in 0..scene.squares.size {
     if touch(at, other, scene.width) and scene.binds(at, other) { patch_at[other] == patch_at[at] }
   }
 }
 
 // `cut` sorts the squares into two sides, without parting any that touch and are bound.
-pub spec fn is_clean_cut(cut: [Bool], scene: Scene) -> Bool {
+spec fn is_clean_cut(cut: [Bool], scene: Scene) -> Bool {
   cut.size == scene.squares.size and every a in 0..scene.squares.size {
     every b in 0..scene.squares.size {
       if touch(a, b, scene.width) and scene.binds(a, b) { cut[a] == cut[b] }
@@ -134,7 +134,7 @@ spec fn only_adds(scene: Scene, before: [Size?], after: [Size?], first: Int, pat
 }
 
 // Returns the indexes of the squares that share a side with the one at `at`.
-pub fn neighbors(at: Size, width: Size, area: Size) -> [Size?; 4] {
+fn neighbors(at: Size, width: Size, area: Size) -> [Size?; 4] {
   require width > 0, at < area
   claim every side in result {
     if side is some(next) { next < area and touch(at, next, width) }
