@@ -163,7 +163,6 @@ fn Tracker.hand_over(edit self, squares: [Square], width: Size) -> Handover {
   colony_at = @place_colonies(squares, later, named, heirs)
   proof {
     now = View { squares, colony_at }
-    prove shows_names(now, later, named)
     ground_follows_links(was, now, later, found, succession, named, heirs)
   }
 

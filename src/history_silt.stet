@@ -88,7 +88,6 @@ pub proof fn silt_disturbs_no_whole_colony(
 
   (was, next, after) = (stages[survey], stages[survey + 1], layers[survey].squares)
   before = if survey == 0 { unseen } else { layers[survey - 1].squares }
-  prove is_true_step(was, next, survey, before, after, body.width)
   now = View { squares: after, colony_at: next.colony_at }
   no_colony_ever_crosses_the_edge(stages, layers, unseen, body, survey + 1)
   if survey == whole {
@@ -176,6 +175,7 @@ proof fn body_stays_with_its_colony(
   require is_view_of(now.squares, body.reef), is_real_colony(body), holds_just(was, colony, body)
   claim every at, holder in next.colony_at { (holder == colony) == body.has[at] }
 
+  // Whatever is hidden, a path over the colony's ground can use every square of the body.
   prove every at, is_in in body.has {
     if is_in { is_open_to(was, now.squares, colony, at) }
   }

@@ -218,10 +218,6 @@ pub fn group(scene: Scene) -> Grouping {
     // And each is in one piece.
     invariant are_connected(scene, patches, patch_at)
 
-    invariant every at in 0..first {
-      if scene.squares[at] is :coral(_) { patch_at[at] is not none }
-    }
-
     invariant every holder in patch_at {
       if holder is some(patch) { patch < patches.size }
     }

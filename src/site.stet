@@ -111,6 +111,8 @@ fn place_all(surveys: [Survey]) -> List<Placement> {
   var marks = copy surveys[0].pins
   for index in 1..surveys.size {
     invariant placements.size == index and are_aligned(surveys, placements)
+
+    // The marks are all the pins of the maps so far.
     invariant are_the_marks(marks, surveys, placements)
 
     proof marks_stand_for_maps(marks, surveys, placements)

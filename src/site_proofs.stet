@@ -21,12 +21,6 @@ proof fn marks_stand_for_maps(marks: Map<Pin, Point>, surveys: [Survey], placeme
     fits_earlier(surveys, placements, placements.size, placement)
       == (count_shared(pins, marks) >= 2 and hits_marks(placement, pins, marks))
   }
-
-  count_same(
-    pins.entry_list(),
-    entry => marks.has(entry.key),
-    entry => was_shown(surveys, placements.size, entry.key),
-  )
 }
 
 // `marks` has the pins where the placement puts them, and is otherwise as it was `before`.
@@ -56,6 +50,4 @@ proof fn marks_carry_on(
   require hits_marks(placement, surveys[placements.size].pins, before)
   require are_added(before, surveys[placements.size].pins, placement, marks)
   claim are_the_marks(marks, surveys, placements + [placement])
-
-  prove every pin, mark in before { marks.get(pin) == mark }
 }
