@@ -16,6 +16,12 @@ None.
    splits or merges afterwards, whatever silt hides.
 8. A map is accepted just when a turn and a shift put all of its pins that any earlier map showed,
    two at least, on their marks.
+9. In each cover row of the summary, seen + unseen equals that of the row before (0 at the start) +
+   found + gained + late-gain - lost - late-loss. In each colony row, it equals that of the row
+   before + found + recruited + split - merged - died.
+10. The summary counts every change between two successive readings of a square once, and nothing
+    else is a gain or a loss.
+11. On a reef that doesn't change, nothing is recruited and nothing dies, whatever silt hides.
 
 ## Other rules
 - Letters that meet only at a corner don't touch.
@@ -23,7 +29,8 @@ None.
 - A pin's square is unreadable.
 - `a` is another type of coral than `A`, which allows 52 types.
 - A colony keeps its hidden squares, and is linked to coral of its type that's later seen on them,
-  however many surveys lie between. Gains and losses are counted only from one survey to the next.
+  however many surveys lie between. The full report counts gains and losses only from one survey to
+  the next.
 - A square that goes from one type to another is a loss for the first and a gain for the second. The
   `all` row adds up the types, so it counts both.
 - A gain goes to the colony that has the square now, and a loss to the one that had it. Squares that
@@ -43,3 +50,7 @@ None.
 - Blank lines, spaces at the end of a line and a byte-order mark are ignored.
 - Lines end with LF or CR LF. A carriage return inside a line is refused, even in a comment.
 - A single map needs no pins, and gives just its colonies.
+- In the summary's cover of `all types`, `readable` counts each square once, and `percent` is worked
+  out from the total that was seen.
+- A type that survey 1 didn't show has a row of zeros in the table of fates. With a single map, every
+  colony has `survived`.
