@@ -1,4 +1,4 @@
-// coralmap MAP...
+// coralmap [--summary] MAP...
 //
 // Reads the maps of one reef square, oldest first, and prints a report on them.
 import cli
@@ -7,12 +7,14 @@ import system
 import ./history
 import ./report
 import ./site
+import ./summary
 import ./survey
 
 // Compares maps of one reef square. In a map, a letter is a type of coral, '.' is sand, '?' is
 // unreadable, and a digit is a marker pin.
 data Options {
-  maps: Files,  // one file for each survey, oldest first
+  maps: Files,    // one file for each survey, oldest first
+  summary: Bool,  // print tables of the whole series in place of the full report
 }
 
 type Files = List<cli.File> where it.size > 0
@@ -48,7 +50,13 @@ fn run(options: Options) {
     }
   }
 
-  text = report.write(names, aligned, history.follow(aligned))
+  colonies = history.follow(aligned)
+  text = if options.summary {
+    summary.write(names, aligned, colonies)
+  } else {
+    report.write(names, aligned, colonies)
+  }
+
   io.with_stdout(add => add(text)) catch e {
     fail Failure { trouble: :lost_output, message: "the report is incomplete: {e.text()}" }
   }

@@ -5,6 +5,8 @@ import ./history { Relation, Status }
 import ./model
 import ./report
 import ./site { Site }
+import ./summary
+import ./summary_model
 import ./survey
 
 fn assemble(series: [Dive]) -> Site {
@@ -114,6 +116,19 @@ test "later divers can face any way, and leave out an unreadable edge" (seed: u6
   }
 
   expect findings(series) == findings(whole)
+}
+
+// The words of the summary's tables, a line at a time.
+fn summary_lines(series: [Dive]) -> List<Text> {
+  reef = assemble(series)
+  text = summary.write(series.map(_ => "map"), reef, history.follow(reef))
+  tables = text.cut_text("\n\n").1 else panic("a summary has several sections")
+  tables.lines().filter(line => not line.is_empty()).map(line => line.words().list().join(" "))
+}
+
+test "the summary matches a plain model" (seed: u64) {
+  series = random_dives(seed, 3)
+  expect summary_lines(series) == summary_model.table_lines(series)
 }
 
 test "a damaged map is refused or reported on, and never crashes" (

@@ -5,9 +5,9 @@ import ./grid { Frame, Square }
 import ./history { Colony, Entry, Relation }
 import ./site { Layer, Site }
 
-fn indented(text: Str) -> Text { text.lines().map(line => "  {line}\n").join("") }
+pub fn indented(text: Str) -> Text { text.lines().map(line => "  {line}\n").join("") }
 
-fn survey_list(names: [Text], site: Site) -> Text {
+pub fn survey_list(names: [Text], site: Site) -> Text {
   rows = List.filled_by(names.size, index => {
     turn = site.layers[index].placement.turn
     note = if turn is :unturned { "" } else { "turned {turn.degrees} degrees clockwise to fit" }

@@ -1,0 +1,51 @@
+// Words the summary of a whole series.
+import unicode
+import ./grid { Kind }
+import ./history { Colony }
+import ./ledger
+import ./report { indented }
+import ./site { Site }
+
+fn percent(seen: Int, readable: Size) -> Text {
+  if readable == 0 { return "-" }
+  tenths = ledger.per_mille(seen, readable)
+  "{tenths / 10}.{tenths % 10}"
+}
+
+fn cells(numbers: [Int]) -> List<Text> { numbers.map(number => "{number}") }
+
+fn cover_table(pages: [ledger.Page], kinds: [Kind]) -> Text {
+  var rows: List<List<Text>> = [
+    [
+      "survey", "readable", "seen", "percent", "unseen", "found", "gained", "lost", "late-gain",
+      "late-loss",
+    ],
+  ]
+  for index, page in pages {
+    row = page.total(kinds)
+    rows.push(
+      cells([index + 1, page.readable, row.seen])
+        + [percent(row.seen, page.readable)]
+        + cells([row.unseen, row.found, row.gained, row.lost, row.late_gain, row.late_loss])
+    )
+  }
+
+  indented(unicode.format_table(rows, [:right; 10]))
+}
+
+// `names` has a name for each of the site's surveys.
+pub fn write(names: [Text], site: Site, colonies: [Colony]) -> Text {
+  require names.size == site.layers.size
+
+  all_kinds = Set.of(colonies.map(colony => colony.kind)).keys().sorted()
+  var groups: List<(Text, List<Kind>)> = all_kinds.map(kind => ("{Char(kind)}", [kind]))
+  groups.push(("all types", all_kinds))
+
+  cover = ledger.pages(site)
+  var sections: List<Text> = [report.survey_list(names, site)]
+  for (title, kinds) in groups {
+    sections.push("Cover of {title}\n{cover_table(cover, kinds)}")
+  }
+
+  sections.join("\n")
+}

@@ -1,0 +1,74 @@
+// A slow, plain version of the summary, worked out from the dives as README.md describes it. It has
+// the tables' words, with one space between them.
+import ./dives { Chart, Dive, Spot, readings }
+
+fn last_reading(earlier: [Chart], spot: Spot) -> u8? {
+  earlier.map(chart => chart[spot]).last_where(mark => mark != '?')
+}
+
+// Returns the columns of a type's cover table that count this spot in this survey.
+fn cover_columns(charts: [Chart], index: Int, spot: Spot, letter: u8) -> List<Str> {
+  now = charts[index][spot]
+  last = last_reading(charts[..index], spot)
+  if now == '?' {
+    return if last == letter { ["unseen"] } else { [] }
+  }
+
+  var columns = List<Str>()
+  if now == letter { columns.push("seen") }
+  if now == letter and last is none { columns.push("found") }
+  if index > 0 and charts[index - 1][spot] != '?' {
+    was = charts[index - 1][spot]
+    if was != letter and now == letter { columns.push("gained") }
+    if was == letter and now != letter { columns.push("lost") }
+  } else if last is some(was) {
+    if was != letter and now == letter { columns.push("late-gain") }
+    if was == letter and now != letter { columns.push("late-loss") }
+  }
+
+  columns
+}
+
+// Says how often each of the headings was counted.
+fn numbers(headings: Str, counted: [Str]) -> Text {
+  headings.words().map(heading => "{counted.count(word => word == heading)}").join(" ")
+}
+
+fn percent(seen: Int, readable: Int) -> Text {
+  if readable == 0 { return "-" }
+  ((F64(1000 * seen) / F64(readable)).round() / 10.0).to_fixed(1)
+}
+
+fn cover_lines(charts: [Chart], letters: [u8]) -> List<Text> {
+  headings = "unseen found gained lost late-gain late-loss"
+  var lines: List<Text> = ["survey readable seen percent {headings}"]
+  for index, chart in charts {
+    counted = letters.flat_map(letter => {
+      chart.keys().flat_map(spot => cover_columns(charts, index, spot, letter))
+    })
+
+    readable = chart.count((_, mark) => mark != '?')
+    seen = counted.count(word => word == "seen")
+    lines.push(
+      "{index + 1} {readable} {seen} {percent(seen, readable)} {numbers(headings, counted)}"
+    )
+  }
+
+  lines
+}
+
+// Returns the lines after the list of surveys that aren't blank.
+pub fn table_lines(series: [Dive]) -> List<Text> {
+  charts = readings(series)
+  marks = Set.of(charts.flat_map(chart => chart.values()))
+  letters = marks.keys().filter(mark => mark.is_letter()).sorted()
+  var lines = List<Text>()
+  for letter in letters {
+    lines.push("Cover of {Char(letter)}")
+    lines.append(cover_lines(charts, [letter]))
+  }
+
+  lines.push("Cover of all types")
+  lines.append(cover_lines(charts, letters))
+  lines
+}
