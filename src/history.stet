@@ -5,12 +5,14 @@ import ./doubt { HiddenJoins, Part }
 import ./grid { Kind, Square }
 import ./links { Link, Succession }
 import ./patches { Grouping, Scene }
+import ./readings
 import ./site { Layer, Site }
 import ./tally { Tally, View }
 
 pub type Status =
-  | first_seen  // Some of its ground couldn't be read before, so it may be older.
-  | settled     // All of its ground was seen without it in the survey before.
+  | first_seen      // Some of its ground had never been read, so it may be older.
+  | settled         // All of its ground was seen without it in the survey before.
+  | settled_unseen  // All of its ground was last seen without it, but some has been hidden since.
   | broke_away
   | present
   | out_of_sight  // None of it was seen, but some of its ground is unreadable.
@@ -36,10 +38,12 @@ fn Colony.has_ended(self) -> Bool {
 
 // A colony is known by its index in `colonies`. `colony_at` has the colony that was on each square
 // when that square was last readable, which is how one is found again after it was out of sight.
+// `last_read` has what the square showed then.
 type Tracker {
   colonies: List<Colony> = [],
   last_number: Map<Kind, Size> = Map(),
   colony_at: List<Size?>,
+  last_read: List<Square>,
 }
   claim have_own_names(@colonies)
   claim every colony in @colonies { colony.number <= (@last_number.get(colony.kind) else 0) }
@@ -226,10 +230,30 @@ fn find_holders(colony_at: [Size?], colony_count: Size) -> List<Bool> {
   has_ground
 }
 
-// `has_ground` says whether the colony still has any squares, seen or remembered.
-fn status_of(is_new: Bool, counts: Tally, has_ties: Bool, has_ground: Bool) -> Status {
+// Returns whether each colony has a square with no last reading.
+fn find_unread(colony_at: [Size?], last_read: [Square], colony_count: Size) -> List<Bool> {
+  require colony_at.size == last_read.size
+
+  var has_unread = List.filled(colony_count, false)
+  for at, holder in colony_at {
+    if holder is some(colony) and last_read[at] is :unreadable { has_unread[colony] = true }
+  }
+
+  has_unread
+}
+
+// `has_ground` says whether the colony still has any squares, seen or remembered, and `has_unread`
+// whether any of them had never been read before.
+fn status_of(
+  is_new: Bool,
+  counts: Tally,
+  has_ties: Bool,
+  has_ground: Bool,
+  has_unread: Bool,
+) -> Status {
   if is_new {
-    if has_ties { :broke_away } else if counts.revealed > 0 { :first_seen } else { :settled }
+    if has_ties { return :broke_away }
+    if has_unread { :first_seen } else if counts.revealed > 0 { :settled_unseen } else { :settled }
   } else if counts.size > 0 {
     :present
   } else if has_ties {
@@ -269,6 +293,7 @@ fn Tracker.advance(edit self, survey: Size, before: [Square], after: [Square], w
   )
   tallies = tally.by_colony(old_view, new_view, @colonies.size)
   has_ground = find_holders(colony_at, @colonies.size)
+  has_unread = find_unread(colony_at, @last_read, @colonies.size)
   proof ended_colonies_stay_away(was, new_view)
   spec all_named = @colonies
   for index, edit colony in @colonies {
@@ -280,8 +305,13 @@ fn Tracker.advance(edit self, survey: Size, before: [Square], after: [Square], w
     }
 
     if colony.has_ended() { continue }
-    status =
-      status_of(colony.entries.is_empty(), tallies[index], ties.has(index), has_ground[index])
+    status = status_of(
+      colony.entries.is_empty(),
+      tallies[index],
+      ties.has(index),
+      has_ground[index],
+      has_unread[index],
+    )
     own_ties = if ties.get(index) is some(list) { in_order(list) } else { [] }
     proof totals_settle_status(
       was,
@@ -297,6 +327,7 @@ fn Tracker.advance(edit self, survey: Size, before: [Square], after: [Square], w
   }
 
   @colony_at = colony_at
+  readings.update(edit @last_read, after)
 }
 
 // Returns the colonies in the order that they were found.
@@ -312,7 +343,7 @@ pub fn follow(site: Site) -> List<Colony> {
   claim have_own_names(result)
 
   unseen = List.filled(site.frame.area(), Square.unreadable)
-  var tracker = Tracker { colony_at: List.filled(site.frame.area(), none) }
+  var tracker = Tracker { colony_at: List.filled(site.frame.area(), none), last_read: unseen }
   spec var run = Run { stages: [tracker] }
   for index, layer in site.layers {
     invariant is_true_run(run.stages, site.layers[..index], site.frame.width, unseen)

@@ -54,6 +54,12 @@ test "coral on ground that was unreadable isn't called new" {
   expect stories(["?..", "AA."]) == ["A1: first_seen"]
 }
 
+test "a colony settled unseen if all of its ground had been read, even in different surveys" {
+  expect stories([".?", "?.", "??", "AA"]) == ["A1: settled_unseen"]
+  expect stories(["B", "?", "A"])[1] == "A1: settled_unseen"
+  expect stories([".?", "??", "AA"]) == ["A1: first_seen"]
+}
+
 test "a colony beside a hidden one isn't taken for it" {
   expect stories(["AA..", "??AA"]) == ["A1: first_seen, out_of_sight", "A2: settled"]
 }
@@ -123,8 +129,8 @@ test "parts that were seen are in doubt just if unreadable squares could join th
   reef = site_of(maps.map(map => map[..]))
   (width, area) = (reef.frame.width, reef.frame.area())
   indexes = List.filled_by(area, at => at)
-  var tracker = Tracker { colony_at: List.filled(area, none) }
   var before = List.filled(area, Square.unreadable)
+  var tracker = Tracker { colony_at: List.filled(area, none), last_read: before }
   for survey, layer in reef.layers {
     after = layer.squares
     seen = indexes.filter(at => after[at] is :coral(_))

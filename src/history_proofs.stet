@@ -181,6 +181,11 @@ proof fn ground_follows_links(
   prove every colony, _ in succession.of_colony { is_linked(was, now, colony, colony) }
 }
 
+// The colony has a square with no last reading.
+spec fn holds_unread(colony_at: [Size?], last_read: [Square], colony: Size) -> Bool {
+  any at, holder in colony_at { holder == colony and last_read.get(at) is some(:unreadable) }
+}
+
 // `status_of` only looks at a few totals, but they're enough.
 proof fn totals_settle_status(
   was: Tracker,
@@ -204,6 +209,7 @@ proof fn totals_settle_status(
     counts,
     ties.size > 0,
     holds_ground(now.colony_at, colony),
+    holds_unread(now.colony_at, was.last_read, colony),
   )
   claim is_true_status(was, before.squares, now, colony, colonies[colony].kind, status)
   claim (status is :absorbed | :disappeared) != holds_ground(now.colony_at, colony)

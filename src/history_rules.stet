@@ -209,10 +209,12 @@ spec fn is_true_status(
   is_new = colony >= was.colonies.size
   has_parent = any giver: Size { is_linked(was, now, giver, colony) }
   was_absent = is_seen_without(before, now.colony_at, colony, kind)
+  was_last_absent = is_seen_without(was.last_read, now.colony_at, colony, kind)
   is_absent = is_seen_without(now.squares, was.colony_at, colony, kind)
   match status {
-    :first_seen => is_new and not has_parent and not was_absent
-    :settled => is_new and not has_parent and was_absent
+    :first_seen => is_new and not has_parent and not was_last_absent and not was_absent
+    :settled => is_new and not has_parent and was_last_absent and was_absent
+    :settled_unseen => is_new and not has_parent and was_last_absent and not was_absent
     :broke_away => is_new and has_parent
     :present => is_linked(was, now, colony, colony)
     :absorbed => survives(was, now, colony) and not holds_ground(now.colony_at, colony)

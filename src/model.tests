@@ -203,6 +203,8 @@ pub fn histories(charts: [Chart]) -> List<Colony> {
         :present
       } else if tally.gained == tally.size {
         :settled
+      } else if now[me].ground.all(spot => charts[..survey].any(chart => chart[spot] != '?')) {
+        :settled_unseen
       } else {
         :first_seen
       }

@@ -41,7 +41,7 @@ test "murky water alone shows no growth, loss, split or sure merge" (seed: u64) 
   for colony in history.follow(assemble(random_dives(seed, 0))) {
     for entry in colony.entries {
       expect entry.tally.gained == 0 and entry.tally.lost == 0
-      expect entry.status is not :settled | :disappeared
+      expect entry.status is not :settled | :settled_unseen | :disappeared
       expect entry.ties.all(tie => tie.is_in_doubt and tie.relation is :merged_into | :took_in)
     }
   }

@@ -128,7 +128,7 @@ table wording(relation: Relation) -> Str {
 fn headline(entry: Entry) -> Text? {
   net = entry.tally.gained - entry.tally.lost
   match entry.status {
-    :first_seen => "first seen"
+    :first_seen | :settled_unseen => "first seen"
     :settled => "new"
     :out_of_sight => "out of sight"
     :disappeared => "disappeared"

@@ -24,6 +24,10 @@ test "words a colony's growth" {
   ]
 }
 
+test "a colony that settled under silt is first seen" {
+  expect told("A1", [".12", "?12", "A12"]) == ["first seen"]
+}
+
 test "words splits and merges" {
   maps: List<Str> = ["AAAAA.12", "A.A.A.12", "AAAAA.12"]
   expect told("A1", maps)

@@ -77,7 +77,7 @@ fn tie_words(tie: Tie) -> Text {
 fn entry_line(entry: Entry, names: [Text]) -> Text {
   t = entry.tally
   var clauses: List<Text> = match entry.status {
-    :first_seen => ["first seen"]
+    :first_seen | :settled_unseen => ["first seen"]
     :settled => ["new"]
     :out_of_sight => ["out of sight"]
     :disappeared => ["disappeared"]
