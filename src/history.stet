@@ -32,6 +32,12 @@ pub data Colony { kind: Kind, number: Size, first: Size, entries: List<Entry> = 
 
 pub fn Colony.name(self) -> Text { "{Char(@kind)}{@number}" }
 
+// Returns none before the colony began, and after it ended.
+pub fn Colony.entry_in(self, survey: Size) -> read Entry? {
+  first = try @entries.first()
+  @entries.get(survey - first.survey)
+}
+
 fn Colony.has_ended(self) -> Bool {
   @entries.last() is some(entry) and entry.status is :absorbed | :disappeared
 }

@@ -136,8 +136,13 @@ fn tally_of(was: Body, now: Body, before: Chart, after: Chart) -> Tally {
   }
 }
 
-pub fn histories(charts: [Chart]) -> List<Colony> {
-  var colonies = List<Colony>(), earlier = List<Body>()
+// `grounds` has, for each survey, the ground that each colony known by then held after it.
+pub data Record { colonies: List<Colony>, grounds: List<List<Body>> }
+
+pub fn histories(charts: [Chart]) -> List<Colony> { record_of(charts).colonies }
+
+pub fn record_of(charts: [Chart]) -> Record {
+  var colonies = List<Colony>(), earlier = List<Body>(), grounds = List<List<Body>>()
   var before = Map.of_pairs(charts[0].map((spot, _) => (spot, u8('?'))))
   for survey, after in charts {
     found = parts_in(after, earlier)
@@ -212,9 +217,10 @@ pub fn histories(charts: [Chart]) -> List<Colony> {
       colonies[me].entries.push(Entry { survey, status, tally, ties })
     }
 
+    grounds.push(now)
     earlier = now
     before = after
   }
 
-  colonies
+  Record { colonies, grounds }
 }

@@ -131,6 +131,11 @@ test "the summary matches a plain model" (seed: u64) {
   expect summary_lines(series) == summary_model.table_lines(series)
 }
 
+test "the summary matches it on a reef that keeps splitting and merging" (seed: u64) {
+  series = restless_dives(seed)[..4]
+  expect summary_lines(series) == summary_model.table_lines(series)
+}
+
 test "a damaged map is refused or reported on, and never crashes" (
   seed: u64,
   which: u8,

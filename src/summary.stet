@@ -1,5 +1,6 @@
 // Words the summary of a whole series.
 import unicode
+import ./census
 import ./grid { Kind }
 import ./history { Colony }
 import ./ledger
@@ -33,6 +34,27 @@ fn cover_table(pages: [ledger.Page], kinds: [Kind]) -> Text {
   indented(unicode.format_table(rows, [:right; 10]))
 }
 
+fn colony_table(pages: [census.Page], kinds: [Kind]) -> Text {
+  var rows: List<List<Text>> = [
+    ["survey", "seen", "unseen", "found", "recruited", "split", "merged", "died"],
+  ]
+  for index, page in pages {
+    row = page.total(kinds)
+    rows.push(cells([
+      index + 1,
+      row.seen,
+      row.unseen,
+      row.found,
+      row.recruited,
+      row.split,
+      row.merged,
+      row.died,
+    ]))
+  }
+
+  indented(unicode.format_table(rows, [:right; 8]))
+}
+
 // `names` has a name for each of the site's surveys.
 pub fn write(names: [Text], site: Site, colonies: [Colony]) -> Text {
   require names.size == site.layers.size
@@ -42,9 +64,11 @@ pub fn write(names: [Text], site: Site, colonies: [Colony]) -> Text {
   groups.push(("all types", all_kinds))
 
   cover = ledger.pages(site)
+  counts = List.filled_by(site.layers.size, survey => census.page(colonies, survey))
   var sections: List<Text> = [report.survey_list(names, site)]
   for (title, kinds) in groups {
     sections.push("Cover of {title}\n{cover_table(cover, kinds)}")
+    sections.push("Colonies of {title}\n{colony_table(counts, kinds)}")
   }
 
   sections.join("\n")

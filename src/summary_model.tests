@@ -1,6 +1,7 @@
 // A slow, plain version of the summary, worked out from the dives as README.md describes it. It has
 // the tables' words, with one space between them.
 import ./dives { Chart, Dive, Spot, readings }
+import ./model { Record }
 
 fn last_reading(earlier: [Chart], spot: Spot) -> u8? {
   earlier.map(chart => chart[spot]).last_where(mark => mark != '?')
@@ -57,18 +58,57 @@ fn cover_lines(charts: [Chart], letters: [u8]) -> List<Text> {
   lines
 }
 
+// Returns the columns of a colony table that count this colony in this survey.
+fn colony_columns(charts: [Chart], record: Record, index: Int, colony: Int) -> List<Str> {
+  entries = record.colonies[colony].entries
+  entry = entries.first_where(entry => entry.survey == index) else return []
+  ground = record.grounds[index][colony].ground
+  if ground.is_empty() {
+    return if entry.ties.is_empty() { ["died"] } else { ["merged"] }
+  }
+
+  if ground.all(spot => charts[index][spot] == '?') { return ["unseen"] }
+  if entries[0].survey < index { return ["seen"] }
+  if entry.ties.any(tie => tie.relation is :split_from) { return ["seen", "split"] }
+
+  was_read = ground.all(spot => last_reading(charts[..index], spot) is not none)
+  ["seen", if was_read { "recruited" } else { "found" }]
+}
+
+fn colony_lines(charts: [Chart], record: Record, letters: [u8]) -> List<Text> {
+  headings = "seen unseen found recruited split merged died"
+  var lines: List<Text> = ["survey {headings}"]
+  for index in 0..charts.size {
+    var counted = List<Str>()
+    for colony, body in record.grounds[index] {
+      if letters.has(body.letter) {
+        counted.append(colony_columns(charts, record, index, colony))
+      }
+    }
+
+    lines.push("{index + 1} {numbers(headings, counted)}")
+  }
+
+  lines
+}
+
 // Returns the lines after the list of surveys that aren't blank.
 pub fn table_lines(series: [Dive]) -> List<Text> {
   charts = readings(series)
+  record = model.record_of(charts)
   marks = Set.of(charts.flat_map(chart => chart.values()))
   letters = marks.keys().filter(mark => mark.is_letter()).sorted()
   var lines = List<Text>()
   for letter in letters {
     lines.push("Cover of {Char(letter)}")
     lines.append(cover_lines(charts, [letter]))
+    lines.push("Colonies of {Char(letter)}")
+    lines.append(colony_lines(charts, record, [letter]))
   }
 
   lines.push("Cover of all types")
   lines.append(cover_lines(charts, letters))
+  lines.push("Colonies of all types")
+  lines.append(colony_lines(charts, record, letters))
   lines
 }
