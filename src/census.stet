@@ -31,7 +31,7 @@ pub fn Page.total(self, kinds: [Kind]) -> Row {
 }
 
 fn Row.count(edit self, status: Status) {
-  if status is not :out_of_sight | :absorbed | :disappeared { @seen += 1 }
+  if status.is_seen() { @seen += 1 }
   match status {
     :first_seen => @found += 1
     :settled | :settled_unseen => @recruited += 1

@@ -19,6 +19,8 @@ pub type Status =
   | absorbed
   | disappeared
 
+pub fn Status.is_seen(self) -> Bool { self is not :out_of_sight | :absorbed | :disappeared }
+
 // What a colony had to do with another. The last two are for when both keep their names.
 pub type Relation = split_from | split_off | merged_into | took_in | gave_part | took_part
 

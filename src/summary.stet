@@ -1,6 +1,7 @@
 // Words the summary of a whole series.
 import unicode
 import ./census
+import ./fate { Fate }
 import ./grid { Kind }
 import ./history { Colony }
 import ./ledger
@@ -55,6 +56,18 @@ fn colony_table(pages: [census.Page], kinds: [Kind]) -> Text {
   indented(unicode.format_table(rows, [:right; 8]))
 }
 
+fn fate_row(title: Str, fates: Map<(Kind, Fate), Int>, kinds: [Kind]) -> List<Text> {
+  numbers = Fate.all.map(outcome => kinds.sum(kind => fates.get((kind, outcome)) else 0))
+  [title, "{numbers.sum()}"] + cells(numbers)
+}
+
+fn fate_table(fates: Map<(Kind, Fate), Int>, kinds: [Kind]) -> Text {
+  var rows: List<List<Text>> = [["type", "colonies", "survived", "unknown", "died"]]
+  for kind in kinds { rows.push(fate_row("{Char(kind)}", fates, [kind])) }
+  rows.push(fate_row("all", fates, kinds))
+  indented(unicode.format_table(rows, [:left, :right, :right, :right, :right]))
+}
+
 // `names` has a name for each of the site's surveys.
 pub fn write(names: [Text], site: Site, colonies: [Colony]) -> Text {
   require names.size == site.layers.size
@@ -71,5 +84,7 @@ pub fn write(names: [Text], site: Site, colonies: [Colony]) -> Text {
     sections.push("Colonies of {title}\n{colony_table(counts, kinds)}")
   }
 
+  fates = fate.count(colonies, site.layers.size - 1)
+  sections.push("Fate of the colonies of survey 1\n{fate_table(fates, all_kinds)}")
   sections.join("\n")
 }

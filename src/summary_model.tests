@@ -92,6 +92,41 @@ fn colony_lines(charts: [Chart], record: Record, letters: [u8]) -> List<Text> {
   lines
 }
 
+// Follows one colony's line forward, by the ground that its members hold.
+fn fate_of(charts: [Chart], record: Record, colony: Int) -> Str {
+  var line = Set.of([colony]), is_seen = true
+  for index in 1..charts.size {
+    var next = Set<Int>()
+    is_seen = false
+    for member in line {
+      body = record.grounds[index - 1][member]
+      showing = body.ground.filter(spot => charts[index][spot] == body.letter)
+      for other, later in record.grounds[index] {
+        if later.ground.has_any(showing) { next.add(other) }
+      }
+
+      if not showing.is_empty() {
+        is_seen = true
+      } else if body.ground.any(spot => charts[index][spot] == '?') {
+        next.add(member)
+      }
+    }
+
+    line = next
+  }
+
+  if is_seen { "survived" } else if line.is_empty() { "died" } else { "unknown" }
+}
+
+fn fate_numbers(charts: [Chart], record: Record, letters: [u8]) -> Text {
+  var fates = List<Str>()
+  for colony, body in record.grounds[0] {
+    if letters.has(body.letter) { fates.push(fate_of(charts, record, colony)) }
+  }
+
+  "{fates.size} {numbers("survived unknown died", fates)}"
+}
+
 // Returns the lines after the list of surveys that aren't blank.
 pub fn table_lines(series: [Dive]) -> List<Text> {
   charts = readings(series)
@@ -110,5 +145,11 @@ pub fn table_lines(series: [Dive]) -> List<Text> {
   lines.append(cover_lines(charts, letters))
   lines.push("Colonies of all types")
   lines.append(colony_lines(charts, record, letters))
+  lines.append(["Fate of the colonies of survey 1", "type colonies survived unknown died"])
+  for letter in letters {
+    lines.push("{Char(letter)} {fate_numbers(charts, record, [letter])}")
+  }
+
+  lines.push("all {fate_numbers(charts, record, letters)}")
   lines
 }
