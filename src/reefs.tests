@@ -118,11 +118,14 @@ test "later divers can face any way, and leave out an unreadable edge" (seed: u6
   expect findings(series) == findings(whole)
 }
 
+fn summary_of(series: [Dive]) -> Text {
+  reef = assemble(series)
+  summary.write(series.map(_ => "map"), reef, history.follow(reef))
+}
+
 // The words of the summary's tables, a line at a time.
 fn summary_lines(series: [Dive]) -> List<Text> {
-  reef = assemble(series)
-  text = summary.write(series.map(_ => "map"), reef, history.follow(reef))
-  tables = text.cut_text("\n\n").1 else panic("a summary has several sections")
+  tables = summary_of(series).cut_text("\n\n").1 else panic("a summary has several sections")
   tables.lines().filter(line => not line.is_empty()).map(line => line.words().list().join(" "))
 }
 
@@ -134,6 +137,55 @@ test "the summary matches a plain model" (seed: u64) {
 test "the summary matches it on a reef that keeps splitting and merging" (seed: u64) {
   series = restless_dives(seed)[..4]
   expect summary_lines(series) == summary_model.table_lines(series)
+}
+
+// Reads back the summary's tables whose titles start this way. Each row has its counts by heading.
+fn printed_tables(series: [Dive], title: Str) -> List<List<Map<Text, Int>>> {
+  sections = summary_of(series).split_text("\n\n").filter(section => section.starts_with(title))
+  expect not sections.is_empty()
+  sections.map(section => {
+    lines = section.lines().map(line => line.words().list())
+    lines[2..].map(cells => {
+      var row = Map<Text, Int>()
+      for column, cell in cells {
+        if cell.to_int() is some(number) { row[lines[1][column]] = number }
+      }
+
+      row
+    })
+  })
+}
+
+test "each printed row of the summary follows from the one before" (seed: u64) {
+  series = each(random_dives(seed, 3), restless_dives(seed))
+  for rows in printed_tables(series, "Cover of") {
+    var held = 0
+    for row in rows {
+      held += row["found"] + row["gained"] + row["late-gain"] - row["lost"] - row["late-loss"]
+      expect row["seen"] + row["unseen"] == held
+    }
+  }
+
+  for rows in printed_tables(series, "Colonies of") {
+    var living = 0
+    for row in rows {
+      living += row["found"] + row["recruited"] + row["split"] - row["merged"] - row["died"]
+      expect row["seen"] + row["unseen"] == living
+    }
+  }
+}
+
+test "the summary of a reef that doesn't change has no gain, loss, recruit or death" (seed: u64) {
+  series = random_dives(seed, 0)
+  for rows in printed_tables(series, "Cover of") {
+    expect rows.all(row => ["gained", "lost", "late-gain", "late-loss"].all(name => row[name] == 0))
+  }
+
+  for rows in printed_tables(series, "Colonies of") {
+    expect rows.all(row => row["recruited"] == 0 and row["died"] == 0)
+  }
+
+  expect printed_tables(series, "Fate of")[0].all(row => row["died"] == 0)
 }
 
 test "a damaged map is refused or reported on, and never crashes" (

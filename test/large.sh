@@ -43,3 +43,13 @@ set --
 while [ $# -lt 200 ]; do set -- "$@" bloom bare; done
 "$PROGRAM" "$@" > out
 expect_count 62500 ' disappeared$'
+"$PROGRAM" --summary "$@" > out
+expect_count 200 '^ +[0-9]+ +625 +0 +(625 +0|0 +625) +0 +0 +0$'
+expect_count 200 '^ +[0-9]+ +0 +0 +0 +0 +0 +0 +625$'
+
+# 250,000 colonies merge, and split again under silt, so each has all 250,000 in its line.
+draw 1000 0 '?' > buried
+"$PROGRAM" --summary specks solid buried specks solid > out
+expect_count 2 '^ +4 +1000998 +250000 +25.0 +0 +0 +0 +0 +0 +750000$'
+expect_count 2 '^ +4 +250000 +0 +0 +0 +249999 +0 +0$'
+expect_count 1 '^  all +250000 +250000 +0 +0$'
