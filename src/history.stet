@@ -5,7 +5,7 @@ import ./doubt { HiddenJoins, Part }
 import ./grid { Kind, Square }
 import ./links { Link, Succession }
 import ./patches { Grouping, Scene }
-import ./readings
+import ./readings { last_reading }
 import ./site { Layer, Site }
 import ./tally { Tally, View }
 
@@ -241,6 +241,10 @@ fn find_holders(colony_at: [Size?], colony_count: Size) -> List<Bool> {
 // Returns whether each colony has a square with no last reading.
 fn find_unread(colony_at: [Size?], last_read: [Square], colony_count: Size) -> List<Bool> {
   require colony_at.size == last_read.size
+  claim result.size == colony_count
+  claim every colony, has_unread in result {
+    has_unread == holds_unread(colony_at, last_read, colony)
+  }
 
   var has_unread = List.filled(colony_count, false)
   for at, holder in colony_at {
@@ -276,6 +280,7 @@ fn status_of(
 // Moves on from the survey that showed `before` to the one that shows `after`.
 fn Tracker.advance(edit self, survey: Size, before: [Square], after: [Square], width: Size) {
   proved require fits_survey(@colonies, @colony_at, before), lives_on_its_ground(self)
+  proved require remembers(self, before)
   claim is_true_step(old self, self, survey, before, after, width)
 
   // No colony is said to have disappeared while some of its ground is unreadable.

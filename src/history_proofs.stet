@@ -181,6 +181,12 @@ proof fn ground_follows_links(
   prove every colony, _ in succession.of_colony { is_linked(was, now, colony, colony) }
 }
 
+// The tracker's last readings fit its colonies, and have all that could be read in `squares`.
+spec fn remembers(tracker: Tracker, squares: [Square]) -> Bool {
+  fits_survey(tracker.colonies, tracker.colony_at, tracker.last_read)
+    and every at, square in squares { square is :unreadable or tracker.last_read.get(at) == square }
+}
+
 // The colony has a square with no last reading.
 spec fn holds_unread(colony_at: [Size?], last_read: [Square], colony: Size) -> Bool {
   any at, holder in colony_at { holder == colony and last_read.get(at) is some(:unreadable) }
@@ -201,6 +207,7 @@ proof fn totals_settle_status(
     fits_survey(was.colonies, was.colony_at, before.squares)
   require only_adds(was.colonies, colonies), fits_survey(colonies, now.colony_at, now.squares)
   require keeps_hidden_ground(was, now), keeps_names_by_overlap(was, now)
+  require remembers(was, before.squares)
   require colony < colonies.size, colony < was.colonies.size or is_seen(now, colony)
   require tally.is_exact(counts, before, now, colony, now.squares.size)
   require are_true_ties(was, now, colony, ties)

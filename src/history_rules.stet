@@ -281,6 +281,7 @@ spec fn is_true_step(
     })
     and finds_new_colonies(was, now, next.colonies)
     and lives_on_its_ground(next)
+    and readings.are_updated(was.last_read, after, next.last_read)
 }
 
 // The tracker as it starts, and then after each survey.
@@ -298,17 +299,11 @@ spec fn is_true_run(stages: [Tracker], layers: [Layer], width: Size, unseen: [Sq
     }
 }
 
-// What a square showed when it was last readable, in the first `count` layers.
-spec fn last_reading(layers: [Layer], count: Int, at: Int) -> Square {
-  if count <= 0 or count > layers.size { return :unreadable }
-  square = layers[count - 1].squares.get(at) else Square.unreadable
-  if square is :unreadable { last_reading(layers, count - 1, at) } else { square }
-}
-
 // After `count` layers, a square is in a colony just if it last showed coral. That colony is of the
-// same type, and hasn't ended.
+// same type, and hasn't ended. The tracker has each square's last reading.
 spec fn holds_last_readings(tracker: Tracker, layers: [Layer], count: Int) -> Bool {
-  every at, holder in tracker.colony_at {
+  if tracker.last_read.size != tracker.colony_at.size { return false }
+  readings.are_last(tracker.last_read, layers, count) and every at, holder in tracker.colony_at {
     match holder {
       some(index) => tracker.colonies.get(index) is some(colony)
         and last_reading(layers, count, at) == :coral(colony.kind)
