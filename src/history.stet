@@ -1,5 +1,5 @@
 // Follows each colony through the surveys of a site.
-part history_rules, history_proofs, history_silt
+part history_rules, history_proofs, history_series, history_silt
 
 import ./doubt { HiddenJoins, Part }
 import ./grid { Kind, Square }
@@ -354,6 +354,12 @@ pub fn follow(site: Site) -> List<Colony> {
   }
 
   claim have_own_names(result)
+  claim every colony in result { is_unbroken(colony, site.layers.size) }
+
+  // On a reef that doesn't change, nothing is recruited and nothing dies, whatever silt hides.
+  claim if readings.never_change(site.layers) {
+    every colony in result { never_settles_or_dies(colony) }
+  }
 
   unseen = List.filled(site.frame.area(), Square.unreadable)
   var tracker = Tracker { colony_at: List.filled(site.frame.area(), none), last_read: unseen }
@@ -376,5 +382,8 @@ pub fn follow(site: Site) -> List<Colony> {
     spec run = Run { stages: run.stages + [tracker] }
   }
 
+  proof whole_run_keeps_the_rules(
+    run.stages, site.layers, site.frame.width, unseen, site.layers.size,
+  )
   tracker.colonies
 }

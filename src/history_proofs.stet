@@ -219,6 +219,7 @@ proof fn totals_settle_status(
     holds_unread(now.colony_at, was.last_read, colony),
   )
   claim is_true_status(was, before.squares, now, colony, colonies[colony].kind, status)
+  claim status.is_seen() == (counts.size > 0)
   claim (status is :absorbed | :disappeared) != holds_ground(now.colony_at, colony)
 
   prove (counts.size > 0) == is_seen(now, colony)

@@ -239,6 +239,7 @@ spec fn is_updated(
     and colony.entries == earlier.entries + [entry]
     and entry.survey == survey
     and tally.is_exact(entry.tally, before, now, index, now.squares.size)
+    and entry.status.is_seen() == (entry.tally.size > 0)
     and are_true_ties(was, now, index, entry.ties)
     and is_true_status(was, before.squares, now, index, colony.kind, entry.status)
 }

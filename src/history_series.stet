@@ -1,0 +1,80 @@
+// What the summary relies on of whole histories, and its proofs from history_rules.stet.
+part of history
+
+// The colony has an entry for each of the first `count` surveys, from its beginning until its end.
+// Only the first says that it began, and only the last can say that it ended.
+pub spec fn is_unbroken(colony: Colony, count: Int) -> Bool {
+  first = colony.entries.first() else return false
+  end = first.survey + colony.entries.size
+  (end == count or (end < count and colony.has_ended())) and every index, entry in colony.entries {
+    entry.survey == first.survey + index
+      and (entry.status is :first_seen | :settled | :settled_unseen | :broke_away) == (index == 0)
+      and (entry.status is not :absorbed | :disappeared or index == colony.entries.size - 1)
+      and entry.status.is_seen() == (entry.tally.size > 0)
+  }
+}
+
+proof fn histories_stay_unbroken(
+  was: Tracker,
+  next: Tracker,
+  survey: Size,
+  before: [Square],
+  after: [Square],
+  width: Size,
+) {
+  require is_true_step(was, next, survey, before, after, width)
+  require every colony in was.colonies { is_unbroken(colony, survey) }
+  claim every colony in next.colonies { is_unbroken(colony, survey + 1) }
+}
+
+pub spec fn never_settles_or_dies(colony: Colony) -> Bool {
+  every entry in colony.entries {
+    entry.status is not :settled | :settled_unseen | :disappeared
+  }
+}
+
+proof fn silt_settles_and_kills_nothing(
+  was: Tracker,
+  next: Tracker,
+  layers: [Layer],
+  survey: Size,
+  before: [Square],
+  width: Size,
+) {
+  require survey < layers.size, readings.never_change(layers)
+  require is_true_step(was, next, survey, before, layers[survey].squares, width)
+  require holds_last_readings(was, layers, survey), lives_on_its_ground(was)
+  require every colony in was.colonies { never_settles_or_dies(colony) }
+  claim every colony in next.colonies { never_settles_or_dies(colony) }
+
+  prove every at, square in layers[survey].squares {
+    square is :unreadable or was.last_read[at] is :unreadable or was.last_read[at] == square
+  }
+}
+
+proof fn whole_run_keeps_the_rules(
+  stages: [Tracker],
+  layers: [Layer],
+  width: Size,
+  unseen: [Square],
+  count: Size,
+) {
+  require is_true_run(stages, layers, width, unseen), count <= layers.size
+  require every done, stage in stages { holds_last_readings(stage, layers, done) }
+  decreases count
+  claim every colony in stages[count].colonies { is_unbroken(colony, count) }
+  claim if readings.never_change(layers) {
+    every colony in stages[count].colonies { never_settles_or_dies(colony) }
+  }
+
+  if count > 0 {
+    survey = count - 1
+    before = if survey == 0 { unseen } else { layers[survey - 1].squares }
+    (was, next) = (stages[survey], stages[count])
+    whole_run_keeps_the_rules(stages, layers, width, unseen, survey)
+    histories_stay_unbroken(was, next, survey, before, layers[survey].squares, width)
+    if readings.never_change(layers) {
+      silt_settles_and_kills_nothing(was, next, layers, survey, before, width)
+    }
+  }
+}
