@@ -1,4 +1,6 @@
 // Counts each type's colonies in a survey, and those that began or ended there.
+part census_rules
+
 import ./grid { Kind }
 import ./history { Colony, Status }
 
@@ -43,12 +45,39 @@ fn Row.count(edit self, status: Status) {
   }
 }
 
-pub fn page(colonies: [Colony], survey: Size) -> Page {
+fn count_page(colonies: [Colony], survey: Size) -> Page {
+  proved require every colony in colonies { carries_on(colony, survey) }
+  claim every kind: Kind {
+    is_true_row(row_of(result.rows, kind), kind, colonies, survey)
+  }
+
   var rows = Map<Kind, Row>()
-  for colony in colonies {
+  for done, colony in colonies {
+    invariant every kind: Kind {
+      is_true_row(row_of(rows, kind), kind, colonies[..done], survey)
+    }
+
     entry = colony.entry_in(survey) else continue
     rows.get_or_insert(colony.kind, Row {}).count(entry.status)
   }
 
   Page { rows }
+}
+
+// Returns a page for each survey.
+pub fn pages(colonies: [Colony], survey_count: Size) -> List<Page> {
+  proved require every colony in colonies { history.is_unbroken(colony, survey_count) }
+  claim result.size == survey_count
+  claim every survey, page in result {
+    every kind: Kind { is_true_row(row_of(page.rows, kind), kind, colonies, survey) }
+  }
+
+  claim every survey, page in result {
+    every kind: Kind {
+      before = if survey == 0 { Row {} } else { row_of(result[survey - 1].rows, kind) }
+      follows(before, row_of(page.rows, kind))
+    }
+  }
+
+  List.filled_by(survey_count, survey => count_page(colonies, survey))
 }

@@ -2,8 +2,7 @@ import ./sketch { site_of }
 
 // Returns the rows of type A.
 fn rows_of(maps: [Str]) -> List<Row> {
-  colonies = history.follow(site_of(maps))
-  List.filled_by(maps.size, survey => page(colonies, survey).total(['A']))
+  pages(history.follow(site_of(maps)), maps.size).map(page => page.total(['A']))
 }
 
 test "a colony is recruited only if all of its squares have a last reading" {

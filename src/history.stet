@@ -36,6 +36,8 @@ pub fn Colony.name(self) -> Text { "{Char(@kind)}{@number}" }
 
 // Returns none before the colony began, and after it ended.
 pub fn Colony.entry_in(self, survey: Size) -> read Entry? {
+  claim result == entry_of(self, survey)
+
   first = try @entries.first()
   @entries.get(survey - first.survey)
 }

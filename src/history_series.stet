@@ -1,6 +1,12 @@
 // What the summary relies on of whole histories, and its proofs from history_rules.stet.
 part of history
 
+// In an unbroken history, this is the entry for that survey.
+pub spec fn entry_of(colony: Colony, survey: Int) -> Entry? {
+  first = try colony.entries.first()
+  colony.entries.get(survey - first.survey)
+}
+
 // The colony has an entry for each of the first `count` surveys, from its beginning until its end.
 // Only the first says that it began, and only the last can say that it ended.
 pub spec fn is_unbroken(colony: Colony, count: Int) -> Bool {

@@ -71,13 +71,14 @@ fn fate_table(fates: Map<(Kind, Fate), Int>, kinds: [Kind]) -> Text {
 // `names` has a name for each of the site's surveys.
 pub fn write(names: [Text], site: Site, colonies: [Colony]) -> Text {
   require names.size == site.layers.size
+  proved require every colony in colonies { history.is_unbroken(colony, site.layers.size) }
 
   all_kinds = Set.of(colonies.map(colony => colony.kind)).keys().sorted()
   var groups: List<(Text, List<Kind>)> = all_kinds.map(kind => ("{Char(kind)}", [kind]))
   groups.push(("all types", all_kinds))
 
   cover = ledger.pages(site)
-  counts = List.filled_by(site.layers.size, survey => census.page(colonies, survey))
+  counts = census.pages(colonies, site.layers.size)
   var sections: List<Text> = [report.survey_list(names, site)]
   for (title, kinds) in groups {
     sections.push("Cover of {title}\n{cover_table(cover, kinds)}")
