@@ -1,4 +1,6 @@
 // Follows the line of each colony of the first survey, through splits and merges, to its fate.
+part fate_rules
+
 import ./grid { Kind }
 import ./history { Colony }
 
@@ -6,6 +8,9 @@ pub type Fate = survived | unknown | died
 
 // Whether the step into this survey takes a line from `member` to a colony that's marked.
 fn steps_to_marked(colonies: [Colony], survey: Size, member: Size, marked: [Bool]) -> Bool {
+  claim result
+    == any next in 0..marked.size { marked[next] and steps_to(colonies, survey, member, next) }
+
   entry = colonies[member].entry_in(survey) else return false
   (entry.status is :present | :out_of_sight and marked[member])
     or entry.ties.any(
@@ -16,29 +21,63 @@ fn steps_to_marked(colonies: [Colony], survey: Size, member: Size, marked: [Bool
 // Returns whether each colony's line ends with one that's marked. Lines can share most of their
 // members, so going forward along each would take quadratic time. This goes back along all at once.
 fn trace_back(colonies: [Colony], last_survey: Size, marked: [Bool]) -> List<Bool> {
+  require marked.size == colonies.size
+  claim result.size == colonies.size
+  claim every founder, leads_there in result {
+    leads_there == line_has_marked(colonies, founder, last_survey, marked)
+  }
+
   var leads_there = copy marked
-  for survey in reverse 1..last_survey + 1 {
-    leads_there = List.filled_by(
+  for survey in reverse 0..last_survey {
+    invariant leads_there.size == colonies.size
+    invariant every founder in 0..colonies.size {
+      line_has_marked(colonies, founder, survey, leads_there)
+        == line_has_marked(colonies, founder, last_survey, marked)
+    }
+
+    earlier = List.filled_by(
       colonies.size,
-      member => steps_to_marked(colonies, survey, member, leads_there),
+      member => steps_to_marked(colonies, survey + 1, member, leads_there),
     )
+    prove every founder in 0..colonies.size {
+      line_has_marked(colonies, founder, survey, earlier)
+        == line_has_marked(colonies, founder, survey + 1, leads_there)
+    } by {
+      one_step_back(colonies, founder, survey + 1, leads_there, earlier)
+    }
+
+    leads_there = earlier
   }
 
   leads_there
 }
 
-// Counts the colonies of the first survey by type and fate. A count of 0 is left out.
-pub fn count(colonies: [Colony], last_survey: Size) -> Map<(Kind, Fate), Int> {
+// Returns the fate of each colony of the first survey, and none for those that came later.
+fn fates(colonies: [Colony], last_survey: Size) -> List<Fate?> {
+  claim result.size == colonies.size
+  claim every founder, colony in colonies {
+    match result[founder] {
+      some(fate) => history.entry_of(colony, 0) is not none
+        and fate == true_fate(colonies, founder, last_survey)
+      none => history.entry_of(colony, 0) is none
+    }
+  }
+
   is_seen =
     colonies.map(colony => colony.entry_in(last_survey) is some(entry) and entry.status.is_seen())
   ends_seen = trace_back(colonies, last_survey, is_seen)
-  lasts = trace_back(colonies, last_survey, List.filled(colonies.size, true))
+  has_line = trace_back(colonies, last_survey, List.filled(colonies.size, true))
+  List.filled_by(colonies.size, index => {
+    if colonies[index].entry_in(0) is none { return none }
+    if ends_seen[index] { :survived } else if has_line[index] { :unknown } else { :died }
+  })
+}
 
+// Counts the colonies of the first survey by type and fate. A count of 0 is left out.
+pub fn count(colonies: [Colony], last_survey: Size) -> Map<(Kind, Fate), Int> {
   var counts = Map<(Kind, Fate), Int>()
-  for index, colony in colonies {
-    if colony.entry_in(0) is none { continue }
-    fate: Fate = if ends_seen[index] { :survived } else if lasts[index] { :unknown } else { :died }
-    counts.increment((colony.kind, fate))
+  for index, outcome in fates(colonies, last_survey) {
+    if outcome is some(fate) { counts.increment((colonies[index].kind, fate)) }
   }
 
   counts
