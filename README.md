@@ -2,7 +2,7 @@
 
 Compares divers' maps of one reef square. It aligns them by their marker pins, finds the colonies,
 and prints a map of gained and lost cover for each survey after the first, and a history for each
-colony.
+colony. With `--summary`, it prints [tables of the whole series](#the-summary) instead.
 
     stet build
     tmp/main examples/2024.txt examples/2025.txt examples/2026.txt
@@ -54,8 +54,59 @@ surveys. A colony's history looks like this:
 - In a split or a merge, the name goes with the largest overlap. `may have` means that other
   unreadable squares could be joining the parts that looked separate.
 
+## The summary
+
+    tmp/main --summary examples/2024.txt examples/2025.txt examples/2026.txt
+
+After the list of surveys, each type gets a cover table and a colony table, with a row for each
+survey. Both follow for `all types`, which adds up the types' counts, and a table of fates comes last.
+
+A square's *last reading* is what it showed in the latest earlier survey that could read it. That's
+how the summary counts what changed under silt, as here for `12AAAA`, `12????`, `12A...`:
+
+    Cover of A
+      survey  readable  seen  percent  unseen  found  gained  lost  late-gain  late-loss
+           1         4     4    100.0       0      4       0     0          0          0
+           2         0     0        -       4      0       0     0          0          0
+           3         4     1     25.0       0      0       0     0          0          3
+
+| Cover | What it counts |
+|-|-|
+| `readable` | all squares that this survey could read |
+| `seen` | those that show the type |
+| `percent` | seen out of readable, to one decimal with halves rounded up, or `-` if nothing is readable |
+| `unseen` | unreadable squares whose last reading was the type |
+| `found` | squares that show the type and have no last reading |
+| `gained`, `lost` | changes from the survey just before, as in the full report |
+| `late-gain`, `late-loss` | changes from the last reading, in squares that the survey just before couldn't read |
+
+A change of type is a loss for one and a gain for the other. So seen + unseen is that of the row
+before (0 at the start) + found + gained + late-gain - lost - late-loss.
+
+| Colonies | What it counts |
+|-|-|
+| `seen` | colonies with a square seen in this survey |
+| `unseen` | those that are `out of sight` |
+| `split` | those that begin here by splitting from another |
+| `recruited` | others that begin here, if every one of their squares has a last reading |
+| `found` | the rest that begin here |
+| `merged` | those that end here by merging, each counted once |
+| `died` | those that `disappeared` here |
+
+These are the full report's colonies, and a `may have` counts as if it happened. One that settled
+under silt is a recruit, though its history says `first seen`. Here seen + unseen is that of the row
+before + found + recruited + split - merged - died.
+
+The table of fates follows each colony of survey 1. Its *line* starts as itself. In each next survey,
+the line is every colony that's seen on a member's ground with that member's type, and every member
+that's out of sight. That's one step in each survey: if A2 merges into A1 while A3 splits from A1, A3
+isn't in A2's line, but a part that splits off later is. After the last survey, the colony has
+`survived` if any of its line is seen, has `died` if the line is empty, and is otherwise `unknown`.
+
 ## Limits
 
+- Silt can part a colony from coral not yet known to be its own, which then counts as another colony,
+  found or recruited. `A..`, `A?A`, `AAA` has a recruit in survey 2, and a merge in survey 3.
 - A `may have` is never revised by another survey. `A.A`, `???`, `AAA` says `may have merged`, though
   that surely happened.
 - A merged colony inherits the other's hidden ground, even where it's cut off. In `AAA.AAA`,
@@ -95,9 +146,9 @@ safe are checked at run time, and nothing is proved about time or memory.
   split or merge. A hidden square stays with its colony, or goes to one that overlaps it in that way.
   So a colony's ground can include squares that were only ever seen under another name.
 - Proved: a colony has one entry for each survey until it ends, with five true counts, and the right
-  status: new, first seen, split from another, present, out of sight, merged or disappeared. So it
-  hasn't disappeared while any square that it holds is unreadable. No two colonies have the same
-  letter and number.
+  status: new, first seen (as a recruit or not), split from another, present, out of sight, merged or
+  disappeared. So it hasn't disappeared while any square that it holds is unreadable. No two colonies
+  have the same letter and number.
 - Proved, in [src/history_silt.stet](src/history_silt.stet): on a reef that doesn't change, a colony
   that has once been seen whole keeps its name, and never splits or merges afterwards, whatever silt
   hides.
@@ -107,7 +158,20 @@ safe are checked at run time, and nothing is proved about time or memory.
   when a split or a merge says `may have`, the order in which colonies are numbered, and that an
   entry lists its splits and merges in order and only once.
 
-Reading maps, and wording and printing the report, are only tested. The whole report is compared with
-a plain model's on random reefs of up to 10 by 10 squares, where each diver maps a different part and
-faces any way, and pins are hidden, found again and replaced. The built program is run on maps of a
-million squares.
+**The summary**
+- Proved: each type's counts of squares and of colonies are true, and seen + unseen follows from the
+  row before as described above, for `all types` too. A share is rounded to the nearest tenth of a
+  percent, halves up.
+- Proved: every change between two successive readings of a square is counted once, and nothing else
+  is a gain or a loss.
+- Proved: on a reef that doesn't change, no square is gained or lost, and no colony is recruited or
+  disappears, whatever silt hides.
+- Proved: each colony of survey 1 has the fate of its line, as the histories give that line, and each
+  step of a line in the histories is the one described above.
+- Only tested: adding up the fates, that none is `died` on a reef that doesn't change, and which types
+  get tables and go into the totals.
+
+Reading maps, and wording and printing the report and the summary, are only tested. Both are compared
+whole with a plain model's on random reefs of up to 10 by 10 squares, where each diver maps a
+different part and faces any way, and pins are hidden, found again and replaced. The built program is
+run on maps of a million squares.
