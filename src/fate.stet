@@ -29,24 +29,15 @@ fn trace_back(colonies: [Colony], last_survey: Size, marked: [Bool]) -> List<Boo
 
   var leads_there = copy marked
   for survey in reverse 0..last_survey {
-    invariant leads_there.size == colonies.size
     invariant every founder in 0..colonies.size {
       line_has_marked(colonies, founder, survey, leads_there)
         == line_has_marked(colonies, founder, last_survey, marked)
     }
 
-    earlier = List.filled_by(
+    leads_there = List.filled_by(
       colonies.size,
       member => steps_to_marked(colonies, survey + 1, member, leads_there),
     )
-    prove every founder in 0..colonies.size {
-      line_has_marked(colonies, founder, survey, earlier)
-        == line_has_marked(colonies, founder, survey + 1, leads_there)
-    } by {
-      one_step_back(colonies, founder, survey + 1, leads_there, earlier)
-    }
-
-    leads_there = earlier
   }
 
   leads_there

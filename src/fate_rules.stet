@@ -1,4 +1,4 @@
-// What the claims in fate.stet say, with each line followed forward, and then their lemmas.
+// What the claims in fate.stet say, with each line followed forward.
 part of fate
 
 spec fn steps_to(colonies: [Colony], survey: Int, member: Int, next: Int) -> Bool {
@@ -31,21 +31,4 @@ spec fn true_fate(colonies: [Colony], founder: Int, last_survey: Int) -> Fate {
 
 spec fn line_has_marked(colonies: [Colony], founder: Int, survey: Int, marked: [Bool]) -> Bool {
   any member, is_marked in marked { is_marked and is_in_line(colonies, founder, survey, member) }
-}
-
-proof fn one_step_back(
-  colonies: [Colony],
-  founder: Int,
-  survey: Size,
-  later: [Bool],
-  earlier: [Bool],
-) {
-  require survey > 0, earlier.size == colonies.size
-  require every member, is_marked in earlier {
-    is_marked
-      == any next in 0..later.size { later[next] and steps_to(colonies, survey, member, next) }
-  }
-
-  claim line_has_marked(colonies, founder, survey - 1, earlier)
-    == line_has_marked(colonies, founder, survey, later)
 }

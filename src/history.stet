@@ -367,6 +367,7 @@ pub fn follow(site: Site) -> List<Colony> {
   var tracker = Tracker { colony_at: List.filled(site.frame.area(), none), last_read: unseen }
   spec var run = Run { stages: [tracker] }
   for index, layer in site.layers {
+    // The stages so far are a true run, which ends with the tracker.
     invariant is_true_run(run.stages, site.layers[..index], site.frame.width, unseen)
     invariant identical(run.stages[index], tracker)
     invariant every count, stage in run.stages { holds_last_readings(stage, site.layers, count) }

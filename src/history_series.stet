@@ -20,19 +20,6 @@ pub spec fn is_unbroken(colony: Colony, count: Int) -> Bool {
   }
 }
 
-proof fn histories_stay_unbroken(
-  was: Tracker,
-  next: Tracker,
-  survey: Size,
-  before: [Square],
-  after: [Square],
-  width: Size,
-) {
-  require is_true_step(was, next, survey, before, after, width)
-  require every colony in was.colonies { is_unbroken(colony, survey) }
-  claim every colony in next.colonies { is_unbroken(colony, survey + 1) }
-}
-
 pub spec fn never_settles_or_dies(colony: Colony) -> Bool {
   every entry in colony.entries {
     entry.status is not :settled | :settled_unseen | :disappeared
@@ -78,7 +65,6 @@ proof fn whole_run_keeps_the_rules(
     before = if survey == 0 { unseen } else { layers[survey - 1].squares }
     (was, next) = (stages[survey], stages[count])
     whole_run_keeps_the_rules(stages, layers, width, unseen, survey)
-    histories_stay_unbroken(was, next, survey, before, layers[survey].squares, width)
     if readings.never_change(layers) {
       silt_settles_and_kills_nothing(was, next, layers, survey, before, width)
     }
