@@ -45,33 +45,23 @@ fn Row.count(edit self, status: Status) {
   }
 }
 
-fn count_page(colonies: [Colony], survey: Size) -> Page {
-  proved require every colony in colonies { carries_on(colony, survey) }
-  claim every kind: Kind {
-    is_true_row(row_of(result.rows, kind), kind, colonies, survey)
+// Counts a colony in each survey that its history has.
+fn add_colony(edit counted: List<Page>, colony: Colony) {
+  proved require history.is_unbroken(colony, counted.size)
+  claim adds_entries(old counted, counted, colony, colony.entries.size)
+
+  for done, entry in colony.entries {
+    invariant adds_entries(old counted, counted, colony, done)
+
+    counted[entry.survey].rows.get_or_insert(colony.kind, Row {}).count(entry.status)
   }
-
-  var rows = Map<Kind, Row>()
-  for done, colony in colonies {
-    invariant every kind: Kind {
-      is_true_row(row_of(rows, kind), kind, colonies[..done], survey)
-    }
-
-    entry = colony.entry_in(survey) else continue
-    rows.get_or_insert(colony.kind, Row {}).count(entry.status)
-  }
-
-  Page { rows }
 }
 
 // Returns a page for each survey.
 pub fn pages(colonies: [Colony], survey_count: Size) -> List<Page> {
   proved require every colony in colonies { history.is_unbroken(colony, survey_count) }
   claim result.size == survey_count
-  claim every survey, page in result {
-    every kind: Kind { is_true_row(row_of(page.rows, kind), kind, colonies, survey) }
-  }
-
+  claim are_true_pages(result, colonies)
   claim every survey, page in result {
     every kind: Kind {
       before = if survey == 0 { Row {} } else { row_of(result[survey - 1].rows, kind) }
@@ -79,5 +69,14 @@ pub fn pages(colonies: [Colony], survey_count: Size) -> List<Page> {
     }
   }
 
-  List.filled_by(survey_count, survey => count_page(colonies, survey))
+  var counted = List.filled(survey_count, Page { rows: Map() })
+  for done, colony in colonies {
+    invariant counted.size == survey_count and are_true_pages(counted, colonies[..done])
+
+    spec earlier = counted
+    add_colony(edit counted, colony)
+    proof pages_stay_true(earlier, counted, colonies, done)
+  }
+
+  counted
 }

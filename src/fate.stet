@@ -8,14 +8,52 @@ pub type Fate = survived | unknown | died
 
 // Whether the step into this survey takes a line from `member` to a colony that's marked.
 fn steps_to_marked(colonies: [Colony], survey: Size, member: Size, marked: [Bool]) -> Bool {
-  claim result
-    == any next in 0..marked.size { marked[next] and steps_to(colonies, survey, member, next) }
+  claim result == has_marked_next(colonies, survey, member, marked)
 
   entry = colonies[member].entry_in(survey) else return false
   (entry.status is :present | :out_of_sight and marked[member])
     or entry.ties.any(
       tie => tie.relation is :split_off | :merged_into | :gave_part and marked[tie.other]
     )
+}
+
+// Marks the colonies that step to a marked one. `listed` has all whose histories have this survey.
+fn step_back(colonies: [Colony], survey: Size, listed: [Size], marked: [Bool]) -> List<Bool> {
+  proved require every member, colony in colonies {
+    history.entry_of(colony, survey) is none or listed.has(member)
+  }
+
+  claim result.size == colonies.size
+  claim every member, is_marked in result {
+    is_marked == has_marked_next(colonies, survey, member, marked)
+  }
+
+  var earlier = List.filled(colonies.size, false)
+  for member in listed {
+    earlier[member] = steps_to_marked(colonies, survey, member, marked)
+  }
+
+  earlier
+}
+
+// Returns, for each survey, the colonies whose histories have it.
+fn list_by_survey(colonies: [Colony], survey_count: Size) -> List<List<Size>> {
+  claim result.size == survey_count and lists_all(result, colonies, colonies.size)
+
+  var lists = List.filled(survey_count, List<Size>())
+  for index, colony in colonies {
+    invariant lists_all(lists, colonies, index)
+
+    start = colony.entries[0].survey
+    for survey in start..start + colony.entries.size {
+      invariant lists_all(lists, colonies, index)
+      invariant every done in start..survey { done < lists.size and lists[done].has(index) }
+
+      lists[survey].push(index)
+    }
+  }
+
+  lists
 }
 
 // Returns whether each colony's line ends with one that's marked. Lines can share most of their
@@ -27,6 +65,7 @@ fn trace_back(colonies: [Colony], last_survey: Size, marked: [Bool]) -> List<Boo
     leads_there == line_has_marked(colonies, founder, last_survey, marked)
   }
 
+  by_survey = list_by_survey(colonies, last_survey + 1)
   var leads_there = copy marked
   for survey in reverse 0..last_survey {
     invariant every founder in 0..colonies.size {
@@ -34,10 +73,7 @@ fn trace_back(colonies: [Colony], last_survey: Size, marked: [Bool]) -> List<Boo
         == line_has_marked(colonies, founder, last_survey, marked)
     }
 
-    leads_there = List.filled_by(
-      colonies.size,
-      member => steps_to_marked(colonies, survey + 1, member, leads_there),
-    )
+    leads_there = step_back(colonies, survey + 1, by_survey[survey + 1], leads_there)
   }
 
   leads_there

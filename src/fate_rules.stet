@@ -32,3 +32,18 @@ spec fn true_fate(colonies: [Colony], founder: Int, last_survey: Int) -> Fate {
 spec fn line_has_marked(colonies: [Colony], founder: Int, survey: Int, marked: [Bool]) -> Bool {
   any member, is_marked in marked { is_marked and is_in_line(colonies, founder, survey, member) }
 }
+
+spec fn has_marked_next(colonies: [Colony], survey: Int, member: Int, marked: [Bool]) -> Bool {
+  any next in 0..marked.size { marked[next] and steps_to(colonies, survey, member, next) }
+}
+
+// Each of the first `count` colonies is listed under every survey that its history has.
+spec fn lists_all(lists: [List<Size>], colonies: [Colony], count: Int) -> Bool {
+  every survey, list in lists {
+    every index, colony in colonies {
+      if index < count and history.entry_of(colony, survey) is not none {
+        any listed in list { listed == index }
+      }
+    }
+  }
+}
