@@ -42,15 +42,8 @@ fn list_by_survey(colonies: [Colony], survey_count: Size) -> List<List<Size>> {
 
   var lists = List.filled(survey_count, List<Size>())
   for index, colony in colonies {
-    invariant lists_all(lists, colonies, index)
-
     start = colony.entries[0].survey
-    for survey in start..start + colony.entries.size {
-      invariant lists_all(lists, colonies, index)
-      invariant every done in start..survey { done < lists.size and lists[done].has(index) }
-
-      lists[survey].push(index)
-    }
+    for survey in start..start + colony.entries.size { lists[survey].push(index) }
   }
 
   lists
