@@ -1,7 +1,10 @@
 # Notes
 
 ## Open questions about the spec
-None.
+- What should `--growth` say where silt distorts the difference of two sizes? The ticket's subtraction
+  has `AAAA`, `AA??` shrink by 2, and `AA??`, `AAAA` grow by 2, which breaks rule 1. The rule is kept,
+  and those say `overall: not known` (rule 12). The other choice is to give only the change that was
+  seen, though that isn't the difference of the sizes.
 
 ## Rules that must always hold
 1. An unreadable square never counts as growth or loss.
@@ -22,6 +25,11 @@ None.
 10. The summary counts every change between two successive readings of a square once, and nothing
     else is a gain or a loss.
 11. On a reef that doesn't change, nothing is recruited and nothing dies, whatever silt hides.
+12. Rule 1 holds for the `overall` line. For a colony that's still seen, it gives the difference of
+    the first and last sizes only if that equals the squares gained less those lost, between readings
+    made since the colony began. For one that's out of sight, it says `not known`.
+13. With `--growth`, the full report differs only by one `overall` line for each colony, and the
+    summary doesn't differ.
 
 ## Other rules
 - Letters that meet only at a corner don't touch.
@@ -54,3 +62,5 @@ None.
   out from the total that was seen.
 - A type that survey 1 didn't show has a row of zeros in the table of fates. With a single map, every
   colony has `survived`.
+- A colony that disappeared after a split or a merge has `overall: not known`, and not 100%.
+- A change of less than half a percent is still given, as in `grew by 1 (0%)`.
