@@ -27,7 +27,9 @@ pub type Relation = split_from | split_off | merged_into | took_in | gave_part |
 // A tie is in doubt if unreadable squares could join the parts that looked separate.
 pub data Tie { relation: Relation, other: Size, is_in_doubt: Bool }
 
-pub data Entry { survey: Size, status: Status, tally: Tally, ties: List<Tie> }
+// `net_change` is gains less losses. Unlike the tally, it has those that happened under silt since
+// the colony began, and that came to light in this survey.
+pub data Entry { survey: Size, status: Status, tally: Tally, net_change: Int, ties: List<Tie> }
 
 // `number` counts from 1 within its type, and `first` is the first square that it was seen on.
 pub data Colony { kind: Kind, number: Size, first: Size, entries: List<Entry> = [] }
@@ -279,11 +281,11 @@ fn status_of(
   }
 }
 
-// Moves on from the survey that showed `before` to the one that shows `after`.
-fn Tracker.advance(edit self, survey: Size, before: [Square], after: [Square], width: Size) {
+// Moves on from the `earlier` surveys, whose last showed `before`, to the one that shows `after`.
+fn Tracker.advance(edit self, earlier: [Layer], before: [Square], after: [Square], width: Size) {
   proved require fits_survey(@colonies, @colony_at, before), lives_on_its_ground(self)
   proved require remembers(self, before)
-  claim is_true_step(old self, self, survey, before, after, width)
+  claim is_true_step(old self, self, earlier.size, before, after, width)
 
   // No colony is said to have disappeared while some of its ground is unreadable.
   claim every at, holder in old @colony_at {
@@ -293,6 +295,7 @@ fn Tracker.advance(edit self, survey: Size, before: [Square], after: [Square], w
   }
 
   spec was = self
+  survey = earlier.size
   Handover { found, succession, named, colony_at } = @hand_over(after, width)
   old_view = View { squares: before, colony_at: @colony_at }
   new_view = View { squares: after, colony_at }
@@ -307,6 +310,9 @@ fn Tracker.advance(edit self, survey: Size, before: [Square], after: [Square], w
     proof_only(new_view),
   )
   tallies = tally.by_colony(old_view, new_view, @colonies.size)
+  last_view = View { squares: @last_read, colony_at: @colony_at }
+  starts: List<Size> = @colonies.map(colony => colony.entries.first()?.survey else survey)
+  nets = tally.net_changes(earlier, last_view, new_view, starts)
   has_ground = find_holders(colony_at, @colonies.size)
   has_unread = find_unread(colony_at, @last_read, @colonies.size)
   proof ended_colonies_stay_away(was, new_view)
@@ -338,7 +344,13 @@ fn Tracker.advance(edit self, survey: Size, before: [Square], after: [Square], w
       own_ties,
       status,
     )
-    colony.entries.push(Entry { survey, status, tally: tallies[index], ties: own_ties })
+    colony.entries.push(Entry {
+      survey,
+      status,
+      tally: tallies[index],
+      net_change: nets[index],
+      ties: own_ties,
+    })
   }
 
   @colony_at = colony_at
@@ -373,7 +385,7 @@ pub fn follow(site: Site) -> List<Colony> {
     invariant every count, stage in run.stages { holds_last_readings(stage, site.layers, count) }
 
     before = if index == 0 { unseen[..] } else { site.layers[index - 1].squares[..] }
-    tracker.advance(index, before, layer.squares, site.frame.width)
+    tracker.advance(site.layers[..index], before, layer.squares, site.frame.width)
     proof readings_carry_on(
       run.stages[index],
       tracker,

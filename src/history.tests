@@ -27,6 +27,20 @@ test "a colony that's overgrown by another type isn't linked to it" {
   expect stories(["AA", "BB"]) == ["A1: first_seen, disappeared", "B1: settled"]
 }
 
+test "a net change has what happened under silt, but only since the colony began" {
+  (maps, nets) = each(
+    (["12AA..", "12.AAA", "12.AB."], [0, 1, -2]),
+    (["12AAAA", "12????", "12A..."], [0, 0, -3]),
+    (["12AAAA", "12????", "12A???"], [0, 0, 0]),
+    (["12A...", "12A???", "12AAA."], [0, 0, 2]),
+    (["12A???", "12A???", "12AAA."], [0, 0, 0]),
+  )
+  expect follow(site_of(maps))[0].entries.map(entry => entry.net_change) == nets
+
+  settler = follow(site_of(["12...", "12A??", "12AAA"]))[0]
+  expect settler.entries.map(entry => entry.net_change) == [0, 0]
+}
+
 test "colonies split and merge" {
   expect stories(["AAAA", "A.AA", "AAAA", "AAAA"]) == [
     "A1: first_seen, present split_off A2, present took_in A2, present",
@@ -135,7 +149,7 @@ test "parts that were seen are in doubt just if unreadable squares could join th
     after = layer.squares
     seen = indexes.filter(at => after[at] is :coral(_))
     held = copy tracker.colony_at
-    tracker.advance(survey, before, after, width)
+    tracker.advance(reef.layers[..survey], before, after, width)
     for giver, colony in tracker.colonies {
       entry = colony.entries.first_where(entry => entry.survey == survey) else continue
       for tie in entry.ties {

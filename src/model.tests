@@ -136,6 +136,15 @@ fn tally_of(was: Body, now: Body, before: Chart, after: Chart) -> Tally {
   }
 }
 
+// `lifetime` has the charts since the colony began, up to the one before `after`.
+fn net_change_of(was: Body, now: Body, lifetime: [Chart], after: Chart) -> Int {
+  gains = now.ground.count(spot => {
+    lifetime.last_where(chart => chart[spot] != '?') is some(last) and last[spot] != now.letter
+  })
+
+  gains - was.ground.count(spot => after[spot] != '?' and after[spot] != now.letter)
+}
+
 // `grounds` has, for each survey, the ground that each colony known by then held after it.
 pub data Record { colonies: List<Colony>, grounds: List<List<Body>> }
 
@@ -214,7 +223,9 @@ pub fn record_of(charts: [Chart]) -> Record {
         :first_seen
       }
 
-      colonies[me].entries.push(Entry { survey, status, tally, ties })
+      lifetime = charts[survey - colonies[me].entries.size..survey]
+      net_change = net_change_of(earlier[me], now[me], lifetime, after)
+      colonies[me].entries.push(Entry { survey, status, tally, net_change, ties })
     }
 
     grounds.push(now)

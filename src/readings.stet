@@ -49,3 +49,13 @@ pub fn update(edit last: List<Square>, squares: [Square]) {
     if square is not :unreadable { last[at] = square }
   }
 }
+
+// Whether any layer from `start` on could read the square. Looking from the latest back, this only
+// passes over the square's last spell under silt.
+pub fn is_read_since(layers: [Layer], start: Size, at: Size) -> Bool {
+  for survey in reverse start..layers.size {
+    if layers[survey].squares[at] is not :unreadable { return true }
+  }
+
+  false
+}

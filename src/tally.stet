@@ -1,6 +1,8 @@
 // Counts what became of each colony's squares from one survey to the next.
 import ./cover
 import ./grid { Square }
+import ./readings
+import ./site { Layer }
 
 // `hidden` squares became unreadable, and `revealed` ones were unreadable before. So for a colony
 // that didn't split or merge, size = its previous size + gained - lost - hidden + revealed.
@@ -63,4 +65,22 @@ pub fn by_colony(before: View, after: View, colony_count: Size) -> List<Tally> {
   }
 
   tallies
+}
+
+// Returns each colony's gains less its losses, from the `last` readings in the `earlier` layers to
+// the next survey. `starts` has the survey that each colony began in. A square that hasn't been
+// read since then is no gain, as the colony may have had it all along.
+pub fn net_changes(earlier: [Layer], last: View, after: View, starts: [Size]) -> List<Int> {
+  require last.squares.size == after.squares.size
+
+  var nets = List.filled(starts.size, 0)
+  for at in 0..after.squares.size {
+    change = cover.change(last.squares[at], after.squares[at])
+    if change is :lost | :replaced and last.colony_at[at] is some(colony) { nets[colony] -= 1 }
+    if change is :gained | :replaced and after.colony_at[at] is some(colony) {
+      if readings.is_read_since(earlier, starts[colony], at) { nets[colony] += 1 }
+    }
+  }
+
+  nets
 }
