@@ -1,4 +1,4 @@
-// coralmap [--summary] MAP...
+// coralmap [--summary] [--growth] MAP...
 //
 // Reads the maps of one reef square, oldest first, and prints a report on them.
 import cli
@@ -15,6 +15,7 @@ import ./survey
 data Options {
   maps: Files,    // one file for each survey, oldest first
   summary: Bool,  // print tables of the whole series in place of the full report
+  growth: Bool,   // end each colony's history in the full report with its overall growth
 }
 
 type Files = List<cli.File> where it.size > 0
@@ -54,7 +55,7 @@ fn run(options: Options) {
   text = if options.summary {
     summary.write(names, aligned, colonies)
   } else {
-    report.write(names, aligned, colonies)
+    report.write(names, aligned, colonies, shows_growth: options.growth)
   }
 
   io.with_stdout(add => add(text)) catch e {

@@ -709,3 +709,11 @@ test "a refusal is the same with --summary" with scenarios {
     expect refusal.exit_code == exit_code and refusal == run_command(files)
   })
 }
+
+test "--growth ends a history with its overall line, in plain digits" with scenarios {
+  with_tool(() => {
+    outcome = run_on(["12A{".".repeat(1200)}", "12A{"A".repeat(1200)}"], "--growth")
+    expect outcome.stdout.ends_with("  grew by 1200\n  overall: grew by 1200 (120000%)\n")
+    expect run_command("--help").stdout.contains("--growth")
+  })
+}

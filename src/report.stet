@@ -2,6 +2,7 @@
 import unicode
 import ./cover { Balance, Change }
 import ./grid { Frame, Square }
+import ./growth { Growth }
 import ./history { Colony, Entry, Relation }
 import ./site { Layer, Site }
 
@@ -172,8 +173,17 @@ fn colony_history(colony: Colony, colonies: [Colony], frame: Frame) -> Text {
     + indented(unicode.format_table(rows, [:right; 6]))
 }
 
+fn describe_growth(overall: Growth) -> Text {
+  match overall {
+    :grew(amount) => "grew by {amount.squares} ({amount.percent}%)"
+    :shrank(amount) => "shrank by {amount.squares} ({amount.percent}%)"
+    :no_change => "no change"
+    :not_known => "not known"
+  }
+}
+
 // `names` has a name for each of the site's surveys.
-pub fn write(names: [Text], site: Site, colonies: [Colony]) -> Text {
+pub fn write(names: [Text], site: Site, colonies: [Colony], shows_growth: Bool = false) -> Text {
   require names.size == site.layers.size
 
   var sections: List<Text> = [survey_list(names, site)]
@@ -182,7 +192,12 @@ pub fn write(names: [Text], site: Site, colonies: [Colony]) -> Text {
 
   if colonies.is_empty() { sections.push("No coral was seen.\n") }
   for colony in colonies.sorted_by(colony => (colony.kind, colony.number)) {
-    sections.push(colony_history(colony, colonies, site.frame))
+    var section = colony_history(colony, colonies, site.frame)
+    if shows_growth {
+      section += "  overall: {describe_growth(growth.overall(colony.entries))}\n"
+    }
+
+    sections.push(section)
   }
 
   sections.join("\n")
