@@ -45,14 +45,16 @@ test "reports on two surveys" with scenarios {
 
 test "every word of a random reef's report matches a plain version" (seed: u64) with scenarios {
   series = dives.random_dives(seed, 3)
+  option = each("", "--growth")
   with_tool(() => {
     for index, dive in series { write_file("map{index}", dive.file()) }
     names: List<Text> = List.filled_by(series.size, index => "map{index}")
-    outcome = run_command(names.join(" "))
+    outcome = run_command("{option} {names.join(" ")}")
     expect outcome.exit_code == 0 and outcome.stderr == ""
 
     lines = outcome.stdout.lines().filter(line => not line.is_empty())
-    expect lines.map(line => line.words().list().join(" ")) == wording.report_lines(series)
+    expect lines.map(line => line.words().list().join(" "))
+      == wording.report_lines(series, shows_growth: option != "")
   })
 }
 

@@ -1,6 +1,7 @@
 // Tries the whole program on random reefs, against a plain model and against its rules.
 import ./cover
 import ./dives { Dive, random_dives, readings, restless_dives }
+import ./growth
 import ./history { Relation, Status }
 import ./model
 import ./report
@@ -116,6 +117,38 @@ test "later divers can face any way, and leave out an unreadable edge" (seed: u6
   }
 
   expect findings(series) == findings(whole)
+}
+
+test "--growth only adds a line to the end of each history" (seed: u64) {
+  reef = assemble(random_dives(seed, 3))
+  names: List<Text> = reef.layers.map(_ => "map")
+  colonies = history.follow(reef)
+  plain = report.write(names, reef, colonies)
+  longer = report.write(names, reef, colonies, shows_growth: true)
+  sections = longer.trim_suffix("\n").split_text("\n\n").map(section => {
+    if not section.starts_with("Colony") { return section }
+    (rest, last_line) = section.cut_last('\n')
+    expect last_line is some(line) and line.starts_with("  overall: ")
+    rest
+  })
+
+  expect "{sections.join("\n\n")}\n" == plain
+}
+
+test "murky water alone shows no overall growth or loss" (seed: u64) {
+  for colony in history.follow(assemble(random_dives(seed, 0))) {
+    expect growth.overall(colony.entries) is :no_change | :not_known
+  }
+}
+
+test "overall growth is known if nothing split, merged, was hidden or was revealed" (seed: u64) {
+  for colony in history.follow(assemble(random_dives(seed, 3))) {
+    if colony.entries.size > 1
+        and colony.entries.all(entry => entry.ties.is_empty())
+        and colony.entries[1..].all(entry => entry.tally.hidden + entry.tally.revealed == 0) {
+      expect growth.overall(colony.entries) is not :not_known
+    }
+  }
 }
 
 fn summary_of(series: [Dive]) -> Text {

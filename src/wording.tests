@@ -95,8 +95,21 @@ fn entry_line(entry: Entry, names: [Text]) -> Text {
   "{entry.survey + 1} {t.size} {t.gained} {t.lost} {t.hidden} {t.revealed} {story}"
 }
 
+fn overall_words(entries: [Entry]) -> Text {
+  (first, last) = (entries[0], entries[entries.size - 1])
+  (from, to) = (first.tally.size, last.tally.size)
+  if entries.size == 1 or entries.flat_map(entry => entry.ties).size > 0 { return "not known" }
+  if last.status is :disappeared { return "shrank by {from} (100%)" }
+  if to == 0 or from + entries[1..].sum(entry => entry.net_change) != to { return "not known" }
+  if from == to { return "no change" }
+
+  squares = (to - from).abs()
+  percent = (F64(100 * squares) / F64(from)).round()
+  "{if to > from { "grew" } else { "shrank" }} by {squares} ({percent}%)"
+}
+
 // Returns the report's lines that aren't blank, for files that are named map0, map1 and so on.
-pub fn report_lines(series: [Dive]) -> List<Text> {
+pub fn report_lines(series: [Dive], shows_growth: Bool) -> List<Text> {
   origin = series[0].chart.keys()[0]
   var lines: List<Text> = ["Surveys"]
   lines.append(survey_lines(series))
@@ -116,6 +129,7 @@ pub fn report_lines(series: [Dive]) -> List<Text> {
     lines.push("Colony {Char(colony.kind)}{colony.number}, found at {place}")
     lines.push("survey size gained lost hidden revealed")
     lines.append(colony.entries.map(entry => entry_line(entry, names)))
+    if shows_growth { lines.push("overall: {overall_words(colony.entries)}") }
   }
 
   lines

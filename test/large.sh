@@ -28,6 +28,8 @@ expect_count 249999 ' split from A1$'
 expect_count 249999 ' merged into A1$'
 expect_count 1 '^  all +1000000 +0 +750000 +250000$'
 expect_count 1 '^  all +250000 +750000 +0 +1000000$'
+"$PROGRAM" --growth solid specks solid > out
+expect_count 250000 '^  overall: not known$'
 
 # With silt in place of the sand, the 250,000 patches stay one colony.
 draw 1000 'r % 2 == 0 && c % 2 == 0' '?' > silted
@@ -35,6 +37,8 @@ draw 1000 'r % 2 == 0 && c % 2 == 0' '?' > silted
 expect_count 1 '^Colony '
 expect_count 2 ' no change seen$'
 expect_count 1 '^ +2 +250000 +0 +0 +750000 +0 '
+"$PROGRAM" --growth solid silted solid > out
+expect_count 1 '^  overall: no change$'
 
 # 625 colonies settle and disappear, 100 times over.
 draw 50 'r % 2 == 0 && c % 2 == 0' > bloom
@@ -43,6 +47,8 @@ set --
 while [ $# -lt 200 ]; do set -- "$@" bloom bare; done
 "$PROGRAM" "$@" > out
 expect_count 62500 ' disappeared$'
+"$PROGRAM" --growth "$@" > out
+expect_count 62500 '^  overall: shrank by 1 \(100%\)$'
 "$PROGRAM" --summary "$@" > out
 expect_count 200 '^ +[0-9]+ +625 +0 +(625 +0|0 +625) +0 +0 +0$'
 expect_count 200 '^ +[0-9]+ +0 +0 +0 +0 +0 +0 +625$'
