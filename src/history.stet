@@ -286,6 +286,7 @@ fn Tracker.advance(edit self, earlier: [Layer], before: [Square], after: [Square
   proved require fits_survey(@colonies, @colony_at, before), lives_on_its_ground(self)
   proved require remembers(self, before)
   claim is_true_step(old self, self, earlier.size, before, after, width)
+  claim has_true_nets(old self, self, earlier, after)
 
   // No colony is said to have disappeared while some of its ground is unreadable.
   claim every at, holder in old @colony_at {
@@ -323,6 +324,13 @@ fn Tracker.advance(edit self, earlier: [Layer], before: [Square], after: [Square
     invariant every done in 0..index {
       is_updated(was, old_view, new_view, survey, done, @colonies[done])
         and @colonies[done].has_ended() != has_ground[done]
+    }
+
+    invariant every done in 0..index {
+      all_named[done].has_ended()
+        or (@colonies[done].entries.last() is some(entry)
+          and entry.net_change == nets[done]
+          and @colonies[done].entries[0].survey == starts[done])
     }
 
     if colony.has_ended() { continue }
@@ -364,6 +372,7 @@ pub fn follow(site: Site) -> List<Colony> {
   claim any run: Run {
     is_true_run(run.stages, site.layers, site.frame.width, nothing_read)
       and (every count, stage in run.stages { holds_last_readings(stage, site.layers, count) })
+      and keeps_true_nets(run.stages, site.layers, site.layers.size)
       and result == run.stages[site.layers.size].colonies
   }
 
@@ -375,12 +384,18 @@ pub fn follow(site: Site) -> List<Colony> {
     every colony in result { never_settles_or_dies(colony) }
   }
 
+  // Nor does any colony have a net change there.
+  claim if readings.never_change(site.layers) {
+    every colony in result { has_no_net_change(colony) }
+  }
+
   unseen = List.filled(site.frame.area(), Square.unreadable)
   var tracker = Tracker { colony_at: List.filled(site.frame.area(), none), last_read: unseen }
   spec var run = Run { stages: [tracker] }
   for index, layer in site.layers {
     // The stages so far are a true run, which ends with the tracker.
     invariant is_true_run(run.stages, site.layers[..index], site.frame.width, unseen)
+    invariant keeps_true_nets(run.stages, site.layers, index)
     invariant identical(run.stages[index], tracker)
     invariant every count, stage in run.stages { holds_last_readings(stage, site.layers, count) }
 
@@ -400,5 +415,9 @@ pub fn follow(site: Site) -> List<Colony> {
   proof whole_run_keeps_the_rules(
     run.stages, site.layers, site.frame.width, unseen, site.layers.size,
   )
+  proof if readings.never_change(site.layers) {
+    silt_makes_no_net_change(run.stages, site.layers, site.frame.width, unseen, site.layers.size)
+  }
+
   tracker.colonies
 }

@@ -1,4 +1,5 @@
-// What the summary relies on of whole histories, and its proofs from history_rules.stet.
+// What the summary and overall growth rely on of whole histories, and its proofs from
+// history_rules.stet.
 part of history
 
 // In an unbroken history, this is the entry for that survey.
@@ -67,6 +68,33 @@ proof fn whole_run_keeps_the_rules(
     whole_run_keeps_the_rules(stages, layers, width, unseen, survey)
     if readings.never_change(layers) {
       silt_settles_and_kills_nothing(was, next, layers, survey, before, width)
+    }
+  }
+}
+
+pub spec fn has_no_net_change(colony: Colony) -> Bool {
+  every entry in colony.entries { entry.net_change == 0 }
+}
+
+proof fn silt_makes_no_net_change(
+  stages: [Tracker],
+  layers: [Layer],
+  width: Size,
+  unseen: [Square],
+  count: Size,
+) {
+  require is_true_run(stages, layers, width, unseen), count <= layers.size
+  require every done, stage in stages { holds_last_readings(stage, layers, done) }
+  require keeps_true_nets(stages, layers, layers.size), readings.never_change(layers)
+  decreases count
+  claim every colony in stages[count].colonies { has_no_net_change(colony) }
+
+  if count > 0 {
+    survey = count - 1
+    silt_makes_no_net_change(stages, layers, width, unseen, survey)
+    last = stages[survey].last_read
+    prove every at, square in layers[survey].squares {
+      square is :unreadable or last[at] is :unreadable or last[at] == square
     }
   }
 }

@@ -50,9 +50,15 @@ pub fn update(edit last: List<Square>, squares: [Square]) {
   }
 }
 
+pub spec fn has_reading_since(layers: [Layer], start: Int, at: Int) -> Bool {
+  any survey in start..layers.size { reading(layers, survey, at) is not :unreadable }
+}
+
 // Whether any layer from `start` on could read the square. Looking from the latest back, this only
 // passes over the square's last spell under silt.
 pub fn is_read_since(layers: [Layer], start: Size, at: Size) -> Bool {
+  claim result == has_reading_since(layers, start, at)
+
   for survey in reverse start..layers.size {
     if layers[survey].squares[at] is not :unreadable { return true }
   }

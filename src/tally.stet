@@ -67,14 +67,43 @@ pub fn by_colony(before: View, after: View, colony_count: Size) -> List<Tally> {
   tallies
 }
 
+// A colony's true gains less its losses, over the squares before `end`. It began in survey `start`.
+pub spec fn true_net(
+  earlier: [Layer],
+  last: View,
+  after: View,
+  colony: Int,
+  start: Int,
+  end: Int,
+) -> Int {
+  gains = range_list(0, min(end, min(last.squares.size, after.squares.size))).count(at => {
+    after.colony_at[at] is some(holder)
+      and holder == colony
+      and after.squares[at] is :coral(_)
+      and differs(after.squares[at], last.squares[at])
+      and readings.has_reading_since(earlier, start, at)
+  })
+
+  gains - count_seen(last, after, colony, end, (was, now) => differs(was, now))
+}
+
 // Returns each colony's gains less its losses, from the `last` readings in the `earlier` layers to
 // the next survey. `starts` has the survey that each colony began in. A square that hasn't been
 // read since then is no gain, as the colony may have had it all along.
 pub fn net_changes(earlier: [Layer], last: View, after: View, starts: [Size]) -> List<Int> {
   require last.squares.size == after.squares.size
+  claim result.size == starts.size
+  claim every colony, net in result {
+    net == true_net(earlier, last, after, colony, starts[colony], after.squares.size)
+  }
 
   var nets = List.filled(starts.size, 0)
   for at in 0..after.squares.size {
+    invariant nets.size == starts.size
+    invariant every colony, net in nets {
+      net == true_net(earlier, last, after, colony, starts[colony], at)
+    }
+
     change = cover.change(last.squares[at], after.squares[at])
     if change is :lost | :replaced and last.colony_at[at] is some(colony) { nets[colony] -= 1 }
     if change is :gained | :replaced and after.colony_at[at] is some(colony) {
