@@ -1,20 +1,50 @@
 // Measures a colony's growth over its whole history.
 import ./history { Entry }
+import ./readings
+import ./site { Site }
 
 // `percent` is of the colony's first size.
 pub data Amount { squares: Int, percent: Int }
 
 pub type Growth = grew(Amount) | shrank(Amount) | no_change | not_known
 
-// Halves of a percent are rounded up.
+// The percentage is the nearest whole number, with halves rounded up.
+spec fn is_exact(given: Amount, squares: Int, first_size: Int) -> Bool {
+  given.squares == squares
+    and -first_size < 2 * (given.percent * first_size - 100 * squares) <= first_size
+}
+
+// Whether a history has any growth to give.
+spec fn is_measurable(entries: [Entry]) -> Bool {
+  if entries.size < 2 { return false }
+  last = entries[entries.size - 1]
+  changes = entries.sum(entry => entry.net_change)
+  (every entry in entries { entry.ties.is_empty() })
+    and last.status is not :out_of_sight
+    and (last.status is :disappeared or entries[0].tally.size + changes == last.tally.size)
+}
+
 fn amount(squares: Int, first_size: Int) -> Amount {
-  require squares > 0, first_size > 0
+  proved require squares > 0, first_size > 0
+  claim is_exact(result, squares, first_size)
 
   Amount { squares, percent: (200 * squares + first_size) / (2 * first_size) }
 }
 
 // Compares the last size in a history with the first.
 pub fn overall(entries: [Entry]) -> Growth {
+  proved require entries.size > 0 and entries[0].tally.size > 0
+  claim (result is not :not_known) == is_measurable(entries)
+  claim if entries.first() is some(start) and entries.last() is some(end) {
+    (from, to) = (start.tally.size, end.tally.size)
+    match result {
+      :grew(given) => to > from and is_exact(given, to - from, from)
+      :shrank(given) => to < from and is_exact(given, from - to, from)
+      :no_change => to == from
+      :not_known => true
+    }
+  }
+
   if entries.size < 2 or entries.any(entry => not entry.ties.is_empty()) { return :not_known }
 
   (first, last) = (entries[0], entries[entries.size - 1])
@@ -36,5 +66,13 @@ pub fn overall(entries: [Entry]) -> Growth {
     :shrank(amount(-difference, first.tally.size))
   } else {
     :no_change
+  }
+}
+
+// On a reef that doesn't change, no colony grows or shrinks overall, whatever silt hides.
+pub proof fn silt_is_never_growth_or_loss(site: Site, index: Size) {
+  require readings.never_change(site.layers)
+  claim if history.follow(site).get(index) is some(colony) {
+    overall(colony.entries) is :no_change | :not_known
   }
 }

@@ -185,6 +185,7 @@ fn describe_growth(overall: Growth) -> Text {
 // `names` has a name for each of the site's surveys.
 pub fn write(names: [Text], site: Site, colonies: [Colony], shows_growth: Bool = false) -> Text {
   require names.size == site.layers.size
+  proved require every colony in colonies { history.is_unbroken(colony, site.layers.size) }
 
   var sections: List<Text> = [survey_list(names, site)]
   if site.layers.size > 1 { sections.push("{legend}\n") }
