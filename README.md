@@ -2,7 +2,8 @@
 
 Compares divers' maps of one reef square. It aligns them by their marker pins, finds the colonies,
 and prints a map of gained and lost cover for each survey after the first, and a history for each
-colony. With `--summary`, it prints [tables of the whole series](#the-summary) instead.
+colony. `--growth` ends each history with [its overall growth](#overall-growth). With `--summary`, it
+prints [tables of the whole series](#the-summary) instead.
 
     stet build
     tmp/main examples/2024.txt examples/2025.txt examples/2026.txt
@@ -53,6 +54,29 @@ surveys. A colony's history looks like this:
   as one part. So `AAA`, `A?A`, `A.A` splits only in survey 3.
 - In a split or a merge, the name goes with the largest overlap. `may have` means that other
   unreadable squares could be joining the parts that looked separate.
+
+## Overall growth
+
+With `--growth`, each history ends with a line that compares its last size with its first:
+
+    Colony A1, found at row 1, column 3
+      survey  size  gained  lost  hidden  revealed
+           1     2       0     0       0         2  first seen
+           2     5       3     0       0         0  grew by 3
+      overall: grew by 3 (150%)
+
+It says `grew by`, `shrank by` or `no change`. The percentage is of the first size, to the nearest
+whole number with halves rounded up, so a colony that disappeared has shrunk by 100%. It says
+`not known` if:
+
+- the history has only one row.
+- it tells of any split or merge, including a part passed or joined, and a `may have`.
+- unreadable squares would count as growth or loss. That's so if the colony ends `out of sight`, or if
+  it's still seen and the difference isn't the squares gained less those lost, between readings made
+  since it began. So `AAAA`, `AA??` and `AA??`, `AAAA` aren't known. But `AAAA`, `????`, `A...` shrank
+  by 3, though no row shows a loss.
+
+With `--summary`, `--growth` changes nothing.
 
 ## The summary
 
@@ -157,6 +181,12 @@ safe are checked at run time, and nothing is proved about time or memory.
 - Only tested: which of several overlapping colonies gets a hidden square that no path leads to,
   when a split or a merge says `may have`, the order in which colonies are numbered, and that an
   entry lists its splits and merges in order and only once.
+
+**Overall growth**
+- Proved: it's `not known` in just the cases above. Otherwise it has the right direction, difference
+  and percentage. The gains less losses that the difference is checked against are true counts.
+- Proved: on a reef that doesn't change, no colony grows or shrinks overall, whatever silt hides.
+- Only tested: that `--growth` adds one line to each history, and changes nothing else.
 
 **The summary**
 - Proved: each type's counts of squares and of colonies are true, and seen + unseen follows from the
