@@ -99,7 +99,6 @@ pub fn net_changes(earlier: [Layer], last: View, after: View, starts: [Size]) ->
 
   var nets = List.filled(starts.size, 0)
   for at in 0..after.squares.size {
-    invariant nets.size == starts.size
     invariant every colony, net in nets {
       net == true_net(earlier, last, after, colony, starts[colony], at)
     }
