@@ -312,8 +312,10 @@ fn Tracker.advance(edit self, earlier: [Layer], before: [Square], after: [Square
   )
   tallies = tally.by_colony(old_view, new_view, @colonies.size)
   last_view = View { squares: @last_read, colony_at: @colony_at }
-  starts: List<Size> = @colonies.map(colony => colony.entries.first()?.survey else survey)
-  nets = tally.net_changes(earlier, last_view, new_view, starts)
+  nets = tally.net_changes(earlier, last_view, new_view, @colonies.size, colony => {
+    @colonies[colony].entries.first()?.survey else survey
+  })
+
   has_ground = find_holders(colony_at, @colonies.size)
   has_unread = find_unread(colony_at, @last_read, @colonies.size)
   proof ended_colonies_stay_away(was, new_view)
@@ -330,7 +332,8 @@ fn Tracker.advance(edit self, earlier: [Layer], before: [Square], after: [Square
       all_named[done].has_ended()
         or (@colonies[done].entries.last() is some(entry)
           and entry.net_change == nets[done]
-          and @colonies[done].entries[0].survey == starts[done])
+          and @colonies[done].entries[0].survey
+            == (all_named[done].entries.first()?.survey else survey))
     }
 
     if colony.has_ended() { continue }

@@ -193,12 +193,14 @@ pub fn write(names: [Text], site: Site, colonies: [Colony], shows_growth: Bool =
 
   if colonies.is_empty() { sections.push("No coral was seen.\n") }
   for colony in colonies.sorted_by(colony => (colony.kind, colony.number)) {
-    var section = colony_history(colony, colonies, site.frame)
-    if shows_growth {
-      section += "  overall: {describe_growth(growth.overall(colony.entries))}\n"
-    }
-
-    sections.push(section)
+    story = colony_history(colony, colonies, site.frame)
+    sections.push(
+      if shows_growth {
+        "{story}  overall: {describe_growth(growth.overall(colony.entries))}\n"
+      } else {
+        story
+      }
+    )
   }
 
   sections.join("\n")

@@ -88,25 +88,31 @@ pub spec fn true_net(
 }
 
 // Returns each colony's gains less its losses, from the `last` readings in the `earlier` layers to
-// the next survey. `starts` has the survey that each colony began in. A square that hasn't been
+// the next survey. `start_of` gives the survey that a colony began in. A square that hasn't been
 // read since then is no gain, as the colony may have had it all along.
-pub fn net_changes(earlier: [Layer], last: View, after: View, starts: [Size]) -> List<Int> {
+pub fn net_changes(
+  earlier: [Layer],
+  last: View,
+  after: View,
+  colony_count: Size,
+  start_of: fn(Size) -> Size,
+) -> List<Int> {
   require last.squares.size == after.squares.size
-  claim result.size == starts.size
+  claim result.size == colony_count
   claim every colony, net in result {
-    net == true_net(earlier, last, after, colony, starts[colony], after.squares.size)
+    net == true_net(earlier, last, after, colony, start_of(colony), after.squares.size)
   }
 
-  var nets = List.filled(starts.size, 0)
+  var nets = List.filled(colony_count, 0)
   for at in 0..after.squares.size {
     invariant every colony, net in nets {
-      net == true_net(earlier, last, after, colony, starts[colony], at)
+      net == true_net(earlier, last, after, colony, start_of(colony), at)
     }
 
     change = cover.change(last.squares[at], after.squares[at])
     if change is :lost | :replaced and last.colony_at[at] is some(colony) { nets[colony] -= 1 }
     if change is :gained | :replaced and after.colony_at[at] is some(colony) {
-      if readings.is_read_since(earlier, starts[colony], at) { nets[colony] += 1 }
+      if readings.is_read_since(earlier, start_of(colony), at) { nets[colony] += 1 }
     }
   }
 
