@@ -141,13 +141,16 @@ isn't in A2's line, but a part that splits off later is. After the last survey, 
 ## What's proved, and what's tested
 
 The proofs begin with maps that have been read, and end with the counts, marks and histories that go
-into the report. They hold for all inputs, on calls that finish. Indexes and sums that aren't proved
-safe are checked at run time, and nothing is proved about time or memory.
+into the report. They hold for any maps, if the run finishes. They take each map as it's drawn, so a
+diver's slip that leaves the pins fitting counts as a change in the reef. Indexes and sums that aren't
+proved safe are checked at run time, and nothing is proved about time or memory.
+
+A colony's *ground* is the squares that it holds, seen or hidden.
 
 **Alignment**
-- Proved: a map is accepted just when a turn and a shift put all of its pins that any earlier map
-  showed, two at least, on their marks. Each of its squares then lies where that turn and shift put
-  it, and all other ground is unreadable. The first map isn't moved.
+- Proved: a later map is accepted just when it shares at least two pins with the earlier maps, and a
+  turn and a shift put every shared pin on its mark. Each of its squares then lies where that turn and
+  shift put it, and whatever it leaves out is unreadable. The first map isn't moved.
 - Proved: two pins on different squares allow only one turn and shift.
 - Only tested: that the results are the same whichever way later divers faced, that the maps of
   changes are no larger than they need be, and the reason that's given for a refusal.
@@ -162,42 +165,45 @@ safe are checked at run time, and nothing is proved about time or memory.
 
 **Colonies and their histories**, whose rules are in [src/history_rules.stet](src/history_rules.stet)
 - Proved: after each survey, a square is in a colony just if it showed coral when it was last
-  readable. That colony is of the same type, and hasn't ended. Two squares that are seen are in the
-  same colony just when touching letters of one type and paths over a colony's ground connect them.
-  A hidden square that such a path leads to is in that colony too.
-- Proved: a colony is seen again, splits or merges only when coral of its type overlaps its ground,
-  and each such overlap between two colonies is in both of their histories, as the right kind of
-  split or merge. A hidden square stays with its colony, or goes to one that overlaps it in that way.
-  So a colony's ground can include squares that were only ever seen under another name.
-- Proved: a colony has one entry for each survey until it ends, with five true counts, and the right
-  status: new, first seen (as a recruit or not), split from another, present, out of sight, merged or
-  disappeared. So it hasn't disappeared while any square that it holds is unreadable. No two colonies
-  have the same letter and number.
+  readable. That colony is of the same type, and hasn't ended.
+- Proved: two squares that are seen are in the same colony just when they're in one patch, or in
+  patches that [paths join](#the-report). A hidden square that such a path leads to is in it too.
+- Proved: a colony is seen again, splits or merges only when coral of its type is seen on its ground.
+  If that coral is now another colony's, both histories have the right kind of split or merge.
+- Proved: a hidden square stays with its colony, unless it passes to another in a split or a merge
+  between the two.
+- Proved: a history has one row for each survey from the colony's start to its end. Each row has five
+  true counts, and the right status: new, first seen (as a recruit or not), split from another, seen
+  again, out of sight, merged or disappeared. So a colony hasn't disappeared while any of its ground is
+  unreadable. No two colonies have the same letter and number.
 - Proved, in [src/history_silt.stet](src/history_silt.stet): on a reef that doesn't change, a colony
   that has once been seen whole keeps its name, and never splits or merges afterwards, whatever silt
   hides.
-- Proved of each step alone: overlaps are true counts, and names pass from the largest overlap down.
-  That the histories' names come from those steps is only tested.
+- Partly proved: in a split or a merge, the name goes with the largest overlap. Counting the overlaps
+  and choosing among them are proved. That the histories use that choice is only tested.
 - Only tested: which of several overlapping colonies gets a hidden square that no path leads to,
-  when a split or a merge says `may have`, the order in which colonies are numbered, and that an
-  entry lists its splits and merges in order and only once.
+  when a split or a merge says `may have`, the order in which colonies are numbered, and that a
+  row lists its splits and merges in order and only once.
 
 **Overall growth**
-- Proved: it's `not known` in just the cases above. Otherwise it has the right direction, difference
-  and percentage. The gains less losses that the difference is checked against are true counts.
+- Proved: it's `not known` in just [the cases listed](#overall-growth), judged on true counts of gains
+  and losses. Otherwise it has the right direction, difference and percentage for the sizes that were
+  seen. The percentage can still overstate the change in a colony that was partly hidden at first:
+  `.A???`, `.AAAA`, `AA???` says `grew by 1 (100%)`.
 - Proved: on a reef that doesn't change, no colony grows or shrinks overall, whatever silt hides.
 - Only tested: that `--growth` adds one line to each history, and changes nothing else.
 
 **The summary**
-- Proved: each type's counts of squares and of colonies are true, and seen + unseen follows from the
-  row before as described above, for `all types` too. A share is rounded to the nearest tenth of a
-  percent, halves up.
+- Partly proved: the tables' figures are true. Counting each type's squares and colonies is proved,
+  and so is rounding a percentage. Carrying those figures into the right columns is only tested, for
+  one type as for `all types`.
+- Proved: seen + unseen follows from the row before as described above, for `all types` too.
 - Proved: every change between two successive readings of a square is counted once, and nothing else
   is a gain or a loss.
 - Proved: on a reef that doesn't change, no square is gained or lost, and no colony is recruited or
   disappears, whatever silt hides.
-- Proved: each colony of survey 1 has the fate of its line, as the histories give that line, and each
-  step of a line in the histories is the one described above.
+- Proved: each colony of survey 1 is followed through its splits and merges
+  [as described](#the-summary), and gets the fate of that line.
 - Only tested: adding up the fates, that none is `died` on a reef that doesn't change, and which types
   get tables and go into the totals.
 
