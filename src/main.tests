@@ -205,7 +205,7 @@ test "a split under silt is told once the gap is seen" with scenarios {
       survey  size  gained  lost  hidden  revealed
            1     3       0     0       0         3  first seen
            2     2       0     0       1         0  no change seen
-           3     1       0     0       0         0  split off A2
+           3     1       0     0       0         0  lost 1 while hidden; split off A2
 
     Colony A2, found at row 1, column 5
       survey  size  gained  lost  hidden  revealed
@@ -1036,4 +1036,134 @@ test "--growth changes nothing in a summary" with scenarios {
   with_tool(() => {
     expect run_on(["12AA.", "12AAA"], "--summary --growth") == CommandResult { stdout }
   })
+}
+
+test "a history tells of a loss under silt" with scenarios {
+  expect_report(["12AAAA", "12????", "12A..."], """
+    Surveys
+      1  s1.txt
+      2  s2.txt
+      3  s3.txt
+
+    {legend}
+
+    Cover from survey 1 to survey 2, in the 0 squares visible in both
+      1  12????
+
+      type  old  gained  lost  new
+      A       0       0     0    0
+      all     0       0     0    0
+
+    Cover from survey 2 to survey 3, in the 0 squares visible in both
+      1  12????
+
+      type  old  gained  lost  new
+      A       0       0     0    0
+      all     0       0     0    0
+
+    Colony A1, found at row 1, column 3
+      survey  size  gained  lost  hidden  revealed
+           1     4       0     0       0         4  first seen
+           2     0       0     0       4         0  out of sight
+           3     1       0     0       0         1  lost 3 while hidden
+
+    """)
+}
+
+test "first and last rows tell of changes under silt too" with scenarios {
+  expect_report(["12.AA..BB.CC..", "12?A?..??.????", "12AA.A.C..?.DD"], """
+    Surveys
+      1  s1.txt
+      2  s2.txt
+      3  s3.txt
+
+    {legend}
+
+    Cover from survey 1 to survey 2, in the 4 squares visible in both
+      1  12?A?..??.????
+
+      type  old  gained  lost  new
+      A       1       0     0    1
+      B       0       0     0    0
+      C       0       0     0    0
+      all     1       0     0    1
+
+    Cover from survey 2 to survey 3, in the 4 squares visible in both
+      1  12?A?+.??.????
+
+      type  old  gained  lost  new
+      A       1       1     0    2
+      C       0       0     0    0
+      D       0       0     0    0
+      all     1       1     0    2
+
+    Colony A1, found at row 1, column 4
+      survey  size  gained  lost  hidden  revealed
+           1     2       0     0       0         2  first seen
+           2     1       0     0       1         0  no change seen
+           3     2       0     0       0         1  gained 1 while hidden; lost 1 while hidden
+
+    Colony A2, found at row 1, column 6
+      survey  size  gained  lost  hidden  revealed
+           3     1       1     0       0         0  new
+
+    Colony B1, found at row 1, column 8
+      survey  size  gained  lost  hidden  revealed
+           1     2       0     0       0         2  first seen
+           2     0       0     0       2         0  out of sight
+           3     0       0     0       0         0  disappeared; lost 2 while hidden
+
+    Colony C1, found at row 1, column 11
+      survey  size  gained  lost  hidden  revealed
+           1     2       0     0       0         2  first seen
+           2     0       0     0       2         0  out of sight
+           3     0       0     0       0         0  out of sight; lost 1 while hidden
+
+    Colony C2, found at row 1, column 8
+      survey  size  gained  lost  hidden  revealed
+           3     1       0     0       0         1  first seen; gained 1 while hidden
+
+    Colony D1, found at row 1, column 13
+      survey  size  gained  lost  hidden  revealed
+           3     2       0     0       0         2  first seen; gained 2 while hidden
+
+    """)
+}
+
+test "changes under silt come before a merge" with scenarios {
+  expect_report(["12AAA.AA.", "12AAA?A?.", "12AAAAA.."], """
+    Surveys
+      1  s1.txt
+      2  s2.txt
+      3  s3.txt
+
+    {legend}
+
+    Cover from survey 1 to survey 2, in the 5 squares visible in both
+      1  12AAA?A?.
+
+      type  old  gained  lost  new
+      A       4       0     0    4
+      all     4       0     0    4
+
+    Cover from survey 2 to survey 3, in the 5 squares visible in both
+      1  12AAA?A?.
+
+      type  old  gained  lost  new
+      A       4       0     0    4
+      all     4       0     0    4
+
+    Colony A1, found at row 1, column 3
+      survey  size  gained  lost  hidden  revealed
+           1     3       0     0       0         3  first seen
+           2     3       0     0       0         0  no change seen
+           3     5       0     0       0         1  gained 1 while hidden; may have merged with A2
+
+    Colony A2, found at row 1, column 7
+      survey  size  gained  lost  hidden  revealed
+           1     2       0     0       0         2  first seen
+           2     1       0     0       1         0  no change seen
+           3     0       0     0       0         0  lost 1 while hidden; may have merged into A1
+
+    """)
 }
