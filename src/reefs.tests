@@ -208,6 +208,47 @@ test "each printed row of the summary follows from the one before" (seed: u64) {
   }
 }
 
+// Reads back the rows of the report's histories, by type and survey.
+fn printed_rows(series: [Dive]) -> Map<(u8, Int), List<Text>> {
+  var rows = Map<(u8, Int), List<Text>>()
+  for section in findings(series).split_text("\n\n") {
+    story = section.strip_prefix("Colony ") else continue
+    for line in story.lines()[2..] {
+      rows.get_or_insert((story[0], number_in(line, 0)), []).push(line.words().list().join(" "))
+    }
+  }
+
+  rows
+}
+
+fn number_in(row: Str, column: Int) -> Int {
+  row.words().list()[column].to_int() else panic("that column has a number")
+}
+
+// Returns the N of a row's "gained N while hidden" or "lost N while hidden", or else 0.
+fn while_hidden(row: Str, verb: Str) -> Int {
+  words = row.replace(";", "")
+  for at, word in words.words().list() {
+    if word == verb and words.words().get(at + 2) == "while" { return number_in(words, at + 1) }
+  }
+
+  0
+}
+
+test "the histories tell of every gain and loss that the summary counts" (seed: u64) {
+  series = each(random_dives(seed, 3), restless_dives(seed))
+  told = printed_rows(series)
+  for letter in Set.of(told.keys().map(key => key.0)) {
+    for counted in printed_tables(series, "Cover of {Char(letter)}\n")[0] {
+      rows = told.get((letter, counted["survey"])) else []
+      expect rows.sum(row => number_in(row, 2)) == counted["gained"]
+      expect rows.sum(row => number_in(row, 3)) == counted["lost"]
+      expect rows.sum(row => while_hidden(row, "gained")) == counted["late-gain"]
+      expect rows.sum(row => while_hidden(row, "lost")) == counted["late-loss"]
+    }
+  }
+}
+
 test "the summary of a reef that doesn't change has no gain, loss, recruit or death" (seed: u64) {
   series = random_dives(seed, 0)
   for rows in printed_tables(series, "Cover of") {
