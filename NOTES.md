@@ -30,6 +30,8 @@
     made since the colony began. For one that's out of sight, it says `not known`.
 13. With `--growth`, the full report differs only by one `overall` line for each colony, and the
     summary doesn't differ.
+14. For each type and survey, the `while hidden` figures in the histories add up to the summary's
+    `late-gain` and `late-loss`.
 
 ## Other rules
 - Letters that meet only at a corner don't touch.
@@ -37,12 +39,14 @@
 - A pin's square is unreadable.
 - `a` is another type of coral than `A`, which allows 52 types.
 - A colony keeps its hidden squares, and is linked to coral of its type that's later seen on them,
-  however many surveys lie between. The full report counts gains and losses only from one survey to
-  the next.
+  however many surveys lie between. The full report's tables and maps count gains and losses only
+  from one survey to the next.
 - A square that goes from one type to another is a loss for the first and a gain for the second. The
   `all` row adds up the types, so it counts both.
-- A gain goes to the colony that has the square now, and a loss to the one that had it. Squares that
-  pass between colonies in a split or a merge are neither.
+- A gain goes to the colony that has the square now, and a loss to the one whose ground it was, seen
+  or hidden. Squares that pass between colonies in a split or a merge are neither.
+- A row gives its other words, then `gained N while hidden`, then `lost N while hidden`, and then its
+  splits and merges. It says `no change seen` only if it has nothing else to say.
 - Names are passed on from the largest overlap down, counting a colony's hidden squares. A tie goes
   to the older colony, and then to the part that comes first in reading order.
 - A name is never used again. Coral that returns where a colony disappeared is a new colony.

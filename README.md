@@ -40,10 +40,13 @@ surveys. A colony's history looks like this:
       survey  size  gained  lost  hidden  revealed
            1     2       0     0       0         2  first seen
            2     0       0     0       2         0  out of sight
-           3     5       2     0       0         3  grew by 2
+           3     5       2     0       0         3  grew by 2; gained 1 while hidden
 
 - The numbers count squares. `size` is what was seen, `hidden` became unreadable, and `revealed` was
   unreadable before. Only `gained` and `lost` are growth and loss.
+- `gained 2 while hidden` and `lost 3 while hidden` tell of changes that silt kept out of those
+  numbers, in the survey where they come to light. They're the squares that [the summary](#the-summary)
+  counts as `late-gain` and `late-loss`. So `AAAA`, `????`, `A...` ends with `lost 3 while hidden`.
 - A colony is `new` if all of its ground was seen without it in the survey before, and otherwise
   `first seen`. It's `out of sight` until it's seen again, or all of its ground has been seen without
   it, when it has `disappeared`.
@@ -74,7 +77,7 @@ whole number with halves rounded up, so a colony that disappeared has shrunk by 
 - unreadable squares would count as growth or loss. That's so if the colony ends `out of sight`, or if
   it's still seen and the difference isn't the squares gained less those lost, between readings made
   since it began. So `AAAA`, `AA??` and `AA??`, `AAAA` aren't known. But `AAAA`, `????`, `A...` shrank
-  by 3, though no row shows a loss.
+  by 3.
 
 With `--summary`, `--growth` changes nothing.
 

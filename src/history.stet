@@ -7,7 +7,7 @@ import ./links { Link, Succession }
 import ./patches { Grouping, Scene }
 import ./readings { last_reading }
 import ./site { Layer, Site }
-import ./tally { Tally, View }
+import ./tally { Silt, Tally, View }
 
 pub type Status =
   | first_seen      // Some of its ground had never been read, so it may be older.
@@ -29,7 +29,14 @@ pub data Tie { relation: Relation, other: Size, is_in_doubt: Bool }
 
 // `net_change` is gains less losses. Unlike the tally, it has those that happened under silt since
 // the colony began, and that came to light in this survey.
-pub data Entry { survey: Size, status: Status, tally: Tally, net_change: Int, ties: List<Tie> }
+pub data Entry {
+  survey: Size,
+  status: Status,
+  tally: Tally,
+  silt: Silt,
+  net_change: Int,
+  ties: List<Tie>,
+}
 
 // `number` counts from 1 within its type, and `first` is the first square that it was seen on.
 pub data Colony { kind: Kind, number: Size, first: Size, entries: List<Entry> = [] }
@@ -312,6 +319,7 @@ fn Tracker.advance(edit self, earlier: [Layer], before: [Square], after: [Square
   )
   tallies = tally.by_colony(old_view, new_view, @colonies.size)
   last_view = View { squares: @last_read, colony_at: @colony_at }
+  silts = tally.under_silt(last_view, before, new_view, @colonies.size)
   nets = tally.net_changes(earlier, last_view, new_view, @colonies.size, colony => {
     @colonies[colony].entries.first()?.survey else survey
   })
@@ -359,6 +367,7 @@ fn Tracker.advance(edit self, earlier: [Layer], before: [Square], after: [Square
       survey,
       status,
       tally: tallies[index],
+      silt: silts[index],
       net_change: nets[index],
       ties: own_ties,
     })

@@ -2,7 +2,7 @@
 // NOTES.md, and uses only the program's types.
 import ./dives { Chart, Spot }
 import ./history { Colony, Entry, Relation, Status, Tie }
-import ./tally { Tally }
+import ./tally { Silt, Tally }
 
 pub data Body { letter: u8, ground: Set<Spot> }
 
@@ -136,6 +136,18 @@ fn tally_of(was: Body, now: Body, before: Chart, after: Chart) -> Tally {
   }
 }
 
+// `past` has all the charts before `after`.
+fn silt_of(was: Body, now: Body, past: [Chart], after: Chart) -> Silt {
+  buried = if past.last() is some(before) { marked(before, '?') } else { Set() }
+  Silt {
+    late_gain: now.ground.intersection(buried).count(spot => {
+      past.last_where(chart => chart[spot] != '?') is some(last) and last[spot] != now.letter
+    }),
+    late_loss: was.ground.intersection(buried)
+      .count(spot => { after[spot] != '?' and after[spot] != now.letter }),
+  }
+}
+
 // `lifetime` has the charts since the colony began, up to the one before `after`.
 fn net_change_of(was: Body, now: Body, lifetime: [Chart], after: Chart) -> Int {
   gains = now.ground.count(spot => {
@@ -225,7 +237,8 @@ pub fn record_of(charts: [Chart]) -> Record {
 
       lifetime = charts[survey - colonies[me].entries.size..survey]
       net_change = net_change_of(earlier[me], now[me], lifetime, after)
-      colonies[me].entries.push(Entry { survey, status, tally, net_change, ties })
+      silt = silt_of(earlier[me], now[me], charts[..survey], after)
+      colonies[me].entries.push(Entry { survey, status, tally, silt, net_change, ties })
     }
 
     grounds.push(now)

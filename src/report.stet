@@ -125,7 +125,7 @@ table wording(relation: Relation) -> Str {
   :took_part   => "joined a part of"
 }
 
-// Returns none where the entry's ties say it all.
+// Returns none where the entry's other words say it all, or there's nothing to say.
 fn headline(entry: Entry) -> Text? {
   net = entry.tally.gained - entry.tally.lost
   match entry.status {
@@ -137,20 +137,22 @@ fn headline(entry: Entry) -> Text? {
     :present if net > 0 => "grew by {net}"
     :present if net < 0 => "shrank by {-net}"
     :present if entry.tally.gained > 0 => "gained as much as it lost"
-    :present => if entry.ties.is_empty() { "no change seen" } else { none }
+    :present => none
   }
 }
 
 fn describe(entry: Entry, colonies: [Colony]) -> Text {
   var clauses = List<Text>()
   if headline(entry) is some(text) { clauses.push(text) }
+  if entry.silt.late_gain > 0 { clauses.push("gained {entry.silt.late_gain} while hidden") }
+  if entry.silt.late_loss > 0 { clauses.push("lost {entry.silt.late_loss} while hidden") }
   for (relation, is_in_doubt), ties in entry.ties.group_by(tie => (tie.relation, tie.is_in_doubt)) {
     others = ties.map(tie => colonies[tie.other].name())
     hedge = if is_in_doubt { "may have " } else { "" }
     clauses.push("{hedge}{wording(relation)} {others.join(", ")}")
   }
 
-  clauses.join("; ")
+  if clauses.is_empty() { "no change seen" } else { clauses.join("; ") }
 }
 
 fn colony_history(colony: Colony, colonies: [Colony], frame: Frame) -> Text {

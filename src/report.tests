@@ -18,14 +18,30 @@ test "words a colony's growth" {
     "grew by 2",
     "gained as much as it lost",
     "no change seen",
-    "shrank by 1",
+    "shrank by 1; lost 1 while hidden",
     "out of sight",
-    "disappeared",
+    "disappeared; lost 1 while hidden",
   ]
+  expect told("A1", ["AA12", "A.12", "..12"]) == ["first seen", "shrank by 1", "disappeared"]
 }
 
 test "a colony that settled under silt is first seen" {
-  expect told("A1", [".12", "?12", "A12"]) == ["first seen"]
+  expect told("A1", [".12", "?12", "A12"]) == ["first seen; gained 1 while hidden"]
+}
+
+test "changes under silt follow a row's other words, in plain digits" {
+  expect told("A1", [".AAAA.12", "?AAA?.12", "A.AA..12"])[2] == "shrank by 1; lost 1 while hidden"
+  expect told("A1", ["A..12", "A?.12", "AAA12"])[2] == "grew by 1; gained 1 while hidden"
+  expect told("A2", ["AAAA.12", "AAAA?12", "AA.AA12"]) == ["gained 1 while hidden; split from A1"]
+
+  rows: List<Text> = ["A", "?", "."].map(mark => "{mark.repeat(1200)}12")
+  expect told("A1", rows.map(row => row[..]))[2] == "disappeared; lost 1200 while hidden"
+}
+
+test "a loss under silt goes to the colony that has taken over the ground" {
+  maps: List<Str> = ["AAA.AAA12", "AAAAA??12", "AAAAA..12"]
+  expect told("A1", maps)[2] == "lost 2 while hidden"
+  expect told("A2", maps) == ["first seen", "merged into A1"]
 }
 
 test "words splits and merges" {

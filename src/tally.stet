@@ -118,3 +118,30 @@ pub fn net_changes(
 
   nets
 }
+
+// What a colony's tally leaves out because of silt. A late gain or loss is a change from a square's
+// last reading, where the survey just before couldn't read it.
+pub data Silt { late_gain: Int = 0, late_loss: Int = 0 }
+
+// Returns those counts for each colony, from the `last` readings to the survey `after`. A gain goes
+// to the colony that has the square now, and a loss to the one whose ground it was.
+pub fn under_silt(last: View, before: [Square], after: View, colony_count: Size) -> List<Silt> {
+  require last.squares.size == after.squares.size, before.size == after.squares.size
+  claim result.size == colony_count
+
+  var counts = List.filled(colony_count, Silt {})
+  for at in 0..after.squares.size {
+    if before[at] is not :unreadable { continue }
+
+    change = cover.change(last.squares[at], after.squares[at])
+    if change is :lost | :replaced and last.colony_at[at] is some(colony) {
+      counts[colony].late_loss += 1
+    }
+
+    if change is :gained | :replaced and after.colony_at[at] is some(colony) {
+      counts[colony].late_gain += 1
+    }
+  }
+
+  counts
+}

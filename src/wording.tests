@@ -87,6 +87,10 @@ fn entry_line(entry: Entry, names: [Text]) -> Text {
     else => []
   }
 
+  for (verb, squares) in [("gained", entry.silt.late_gain), ("lost", entry.silt.late_loss)] {
+    if squares != 0 { clauses.push("{verb} {squares} while hidden") }
+  }
+
   for words, ties in entry.ties.group_by(tie_words) {
     clauses.push("{words} {ties.map(tie => names[tie.other]).join(", ")}")
   }

@@ -69,4 +69,4 @@ Colony P2, found at row 6, column 7
   survey  size  gained  lost  hidden  revealed
        1     2       0     0       0         2  first seen
        2     0       0     0       2         0  out of sight
-       3     5       2     0       0         3  grew by 2
+       3     5       2     0       0         3  grew by 2; gained 1 while hidden
