@@ -38,9 +38,15 @@ test "coral that may have been there from the start is no growth" {
   expect growth_of(["...", "A??", "AAA"]) == :not_known
 }
 
+test "coral that was hidden at the start doesn't make up for coral that's hidden at the end" {
+  expect growth_of([".A???", ".AAAA", "AA???"]) == :not_known
+  expect growth_of(["AA?", "AAA", "?A."]) == :not_known
+  expect growth_of(["AA?", "?AA"]) == :not_known
+  expect growth_of(["AAAA....", "?AAAAAAA"]) == :not_known
+}
+
 test "silt that doesn't distort the difference leaves it known" {
   expect growth_of(["AAAA", "A??A", "AAAA"]) == :no_change
-  expect growth_of(["AA?", "?AA"]) == :no_change
   expect growth_of(["AAAA", "????", "A..."]) == :shrank(Amount { squares: 3, percent: 75 })
   expect growth_of(["AA.", "AA?", "AAA"]) == :grew(Amount { squares: 1, percent: 50 })
   expect growth_of(["AA?", "AA.", "AAA"]) == :grew(Amount { squares: 1, percent: 50 })

@@ -1167,3 +1167,63 @@ test "changes under silt come before a merge" with scenarios {
 
     """)
 }
+
+test "overall growth isn't known if silt hid part of a colony at either end" with scenarios {
+  expect_growth(["12.A???.BB?.CCCC.D?", "12.AAAA.BBB.????.DD", "12AA???.?B..C......"], """
+    Surveys
+      1  s1.txt
+      2  s2.txt
+      3  s3.txt
+
+    {legend}
+
+    Cover from survey 1 to survey 2, in the 8 squares visible in both
+      1  12.A???.BB?.????.D?
+
+      type  old  gained  lost  new
+      A       1       0     0    1
+      B       2       0     0    2
+      C       0       0     0    0
+      D       1       0     0    1
+      all     4       0     0    4
+
+    Cover from survey 2 to survey 3, in the 9 squares visible in both
+      1  12+A???.?B-.????.--
+
+      type  old  gained  lost  new
+      A       1       1     0    2
+      B       2       0     1    1
+      C       0       0     0    0
+      D       2       0     2    0
+      all     5       1     3    3
+
+    Colony A1, found at row 1, column 4
+      survey  size  gained  lost  hidden  revealed
+           1     1       0     0       0         1  first seen
+           2     4       0     0       0         3  no change seen
+           3     2       1     0       3         0  grew by 1
+      overall: not known
+
+    Colony B1, found at row 1, column 9
+      survey  size  gained  lost  hidden  revealed
+           1     2       0     0       0         2  first seen
+           2     3       0     0       0         1  no change seen
+           3     1       0     1       1         0  shrank by 1
+      overall: not known
+
+    Colony C1, found at row 1, column 13
+      survey  size  gained  lost  hidden  revealed
+           1     4       0     0       0         4  first seen
+           2     0       0     0       4         0  out of sight
+           3     1       0     0       0         1  lost 3 while hidden
+      overall: shrank by 3 (75%)
+
+    Colony D1, found at row 1, column 18
+      survey  size  gained  lost  hidden  revealed
+           1     1       0     0       0         1  first seen
+           2     2       0     0       0         1  no change seen
+           3     0       0     2       0         0  disappeared
+      overall: shrank by 1 (100%)
+
+    """)
+}
