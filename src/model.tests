@@ -160,6 +160,17 @@ fn net_change_of(was: Body, now: Body, lifetime: [Chart], after: Chart) -> Int {
 // `grounds` has, for each survey, the ground that each colony known by then held after it.
 pub data Record { colonies: List<Colony>, grounds: List<List<Body>> }
 
+// Whether silt kept any of a colony out of its first size or its last: some of its ground is
+// unreadable at the end, or a spot that was unreadable when it began showed it when next read.
+pub fn Record.is_undercounted(self, charts: [Chart], colony: Int) -> Bool {
+  (start, end) = (@colonies[colony].entries[0].survey, charts.size - 1)
+  @grounds[end][colony].ground.has_any(marked(charts[end], '?'))
+    or marked(charts[start], '?').any(spot => {
+      charts[start..].find_where(chart => chart[spot] != '?') is some(wait)
+        and @grounds[start + wait][colony].ground.has(spot)
+    })
+}
+
 pub fn histories(charts: [Chart]) -> List<Colony> { record_of(charts).colonies }
 
 pub fn record_of(charts: [Chart]) -> Record {

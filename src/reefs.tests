@@ -151,6 +151,20 @@ test "overall growth is known if nothing split, merged, was hidden or was reveal
   }
 }
 
+test "a living colony has an overall growth just if both of its sizes are whole" (seed: u64) {
+  series = random_dives(seed, each(0, 1, 3))
+  charts = readings(series)
+  record = model.record_of(charts)
+  for index, colony in history.follow(assemble(series)) {
+    entries = colony.entries
+    if entries.size > 1
+        and entries.all(entry => entry.ties.is_empty())
+        and entries[entries.size - 1].status is :present {
+      expect (growth.overall(entries) is :not_known) == record.is_undercounted(charts, index)
+    }
+  }
+}
+
 fn summary_of(series: [Dive]) -> Text {
   reef = assemble(series)
   summary.write(series.map(_ => "map"), reef, history.follow(reef))
