@@ -1,10 +1,7 @@
 # Notes
 
 ## Open questions about the spec
-- What should `--growth` say where silt distorts the difference of two sizes? The ticket's subtraction
-  has `AAAA`, `AA??` shrink by 2, and `AA??`, `AAAA` grow by 2, which breaks rule 1. The rule is kept,
-  and those say `overall: not known` (rule 12). The other choice is to give only the change that was
-  seen, though that isn't the difference of the sizes.
+None.
 
 ## Rules that must always hold
 1. An unreadable square never counts as growth or loss.
@@ -25,9 +22,10 @@
 10. The summary counts every change between two successive readings of a square once, and nothing
     else is a gain or a loss.
 11. On a reef that doesn't change, nothing is recruited and nothing dies, whatever silt hides.
-12. Rule 1 holds for the `overall` line. For a colony that's still seen, it gives the difference of
-    the first and last sizes only if that equals the squares gained less those lost, between readings
-    made since the colony began. For one that's out of sight, it says `not known`.
+12. Rule 1 holds for the `overall` line. It says `not known` for a colony that's out of sight. So it
+    does for one that's still seen, if some of its ground is unreadable in the last survey, or if a
+    square that was unreadable in the survey where it began showed it when next read. Any difference
+    that it gives for one that's still seen is the squares gained less those lost since it began.
 13. With `--growth`, the full report differs only by one `overall` line for each colony, and the
     summary doesn't differ.
 14. For each type and survey, the `while hidden` figures in the histories add up to the summary's

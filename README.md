@@ -74,10 +74,12 @@ whole number with halves rounded up, so a colony that disappeared has shrunk by 
 
 - the history has only one row.
 - it tells of any split or merge, including a part passed or joined, and a `may have`.
-- unreadable squares would count as growth or loss. That's so if the colony ends `out of sight`, or if
-  it's still seen and the difference isn't the squares gained less those lost, between readings made
-  since it began. So `AAAA`, `AA??` and `AA??`, `AAAA` aren't known. But `AAAA`, `????`, `A...` shrank
-  by 3.
+- the colony ends `out of sight`.
+- it's still seen, but some of its ground is unreadable in the last survey, as in `AAAA`, `AA??`.
+- it's still seen, and a square that was unreadable in the survey where it began showed this colony
+  when it was next read, as in `AA??`, `AAAA`.
+
+Silt in the surveys between does no harm, so `AAAA`, `????`, `A...` shrank by 3.
 
 With `--summary`, `--growth` changes nothing.
 
@@ -191,8 +193,7 @@ A colony's *ground* is the squares that it holds, seen or hidden.
 **Overall growth**
 - Proved: it's `not known` in just [the cases listed](#overall-growth), judged on true counts of gains
   and losses. Otherwise it has the right direction, difference and percentage for the sizes that were
-  seen. The percentage can still overstate the change in a colony that was partly hidden at first:
-  `.A???`, `.AAAA`, `AA???` says `grew by 1 (100%)`.
+  seen.
 - Proved: on a reef that doesn't change, no colony grows or shrinks overall, whatever silt hides.
 - Only tested: that `--growth` adds one line to each history, and changes nothing else.
 

@@ -18,10 +18,10 @@ spec fn is_exact(given: Amount, squares: Int, first_size: Int) -> Bool {
 spec fn is_measurable(entries: [Entry]) -> Bool {
   if entries.size < 2 { return false }
   last = entries[entries.size - 1]
-  changes = entries.sum(entry => entry.net_change)
   (every entry in entries { entry.ties.is_empty() })
     and last.status is not :out_of_sight
-    and (last.status is :disappeared or entries[0].tally.size + changes == last.tally.size)
+    and (last.status is :disappeared
+      or (last.silt.unseen == 0 and every entry in entries { entry.silt.uncovered == 0 }))
 }
 
 fn amount(squares: Int, first_size: Int) -> Amount {
@@ -55,7 +55,7 @@ pub fn overall(entries: [Entry]) -> Growth {
   is_distorted = match last.status {
     :disappeared => false
     :out_of_sight => true
-    else => difference != entries.sum(entry => entry.net_change)
+    else => last.silt.unseen > 0 or entries.any(entry => entry.silt.uncovered > 0)
   }
 
   if is_distorted {

@@ -27,16 +27,7 @@ pub type Relation = split_from | split_off | merged_into | took_in | gave_part |
 // A tie is in doubt if unreadable squares could join the parts that looked separate.
 pub data Tie { relation: Relation, other: Size, is_in_doubt: Bool }
 
-// `net_change` is gains less losses. Unlike the tally, it has those that happened under silt since
-// the colony began, and that came to light in this survey.
-pub data Entry {
-  survey: Size,
-  status: Status,
-  tally: Tally,
-  silt: Silt,
-  net_change: Int,
-  ties: List<Tie>,
-}
+pub data Entry { survey: Size, status: Status, tally: Tally, silt: Silt, ties: List<Tie> }
 
 // `number` counts from 1 within its type, and `first` is the first square that it was seen on.
 pub data Colony { kind: Kind, number: Size, first: Size, entries: List<Entry> = [] }
@@ -293,7 +284,7 @@ fn Tracker.advance(edit self, earlier: [Layer], before: [Square], after: [Square
   proved require fits_survey(@colonies, @colony_at, before), lives_on_its_ground(self)
   proved require remembers(self, before)
   claim is_true_step(old self, self, earlier.size, before, after, width)
-  claim has_true_nets(old self, self, earlier, after)
+  claim has_true_silt(old self, self, earlier, before, after)
 
   // No colony is said to have disappeared while some of its ground is unreadable.
   claim every at, holder in old @colony_at {
@@ -319,8 +310,7 @@ fn Tracker.advance(edit self, earlier: [Layer], before: [Square], after: [Square
   )
   tallies = tally.by_colony(old_view, new_view, @colonies.size)
   last_view = View { squares: @last_read, colony_at: @colony_at }
-  silts = tally.under_silt(last_view, before, new_view, @colonies.size)
-  nets = tally.net_changes(earlier, last_view, new_view, @colonies.size, colony => {
+  silts = tally.under_silt(earlier, last_view, before, new_view, @colonies.size, colony => {
     @colonies[colony].entries.first()?.survey else survey
   })
 
@@ -339,7 +329,7 @@ fn Tracker.advance(edit self, earlier: [Layer], before: [Square], after: [Square
     invariant every done in 0..index {
       all_named[done].has_ended()
         or (@colonies[done].entries.last() is some(entry)
-          and entry.net_change == nets[done]
+          and entry.silt == silts[done]
           and @colonies[done].entries[0].survey
             == (all_named[done].entries.first()?.survey else survey))
     }
@@ -368,7 +358,6 @@ fn Tracker.advance(edit self, earlier: [Layer], before: [Square], after: [Square
       status,
       tally: tallies[index],
       silt: silts[index],
-      net_change: nets[index],
       ties: own_ties,
     })
   }
@@ -384,7 +373,7 @@ pub fn follow(site: Site) -> List<Colony> {
   claim any run: Run {
     is_true_run(run.stages, site.layers, site.frame.width, nothing_read)
       and (every count, stage in run.stages { holds_last_readings(stage, site.layers, count) })
-      and keeps_true_nets(run.stages, site.layers, site.layers.size)
+      and keeps_true_silt(run.stages, site.layers, nothing_read, site.layers.size)
       and result == run.stages[site.layers.size].colonies
   }
 
@@ -396,9 +385,9 @@ pub fn follow(site: Site) -> List<Colony> {
     every colony in result { never_settles_or_dies(colony) }
   }
 
-  // Nor does any colony have a net change there.
+  // Nor does any colony gain or lose a square there.
   claim if readings.never_change(site.layers) {
-    every colony in result { has_no_net_change(colony) }
+    every colony in result { never_gains_or_loses(colony) }
   }
 
   unseen = List.filled(site.frame.area(), Square.unreadable)
@@ -407,7 +396,7 @@ pub fn follow(site: Site) -> List<Colony> {
   for index, layer in site.layers {
     // The stages so far are a true run, which ends with the tracker.
     invariant is_true_run(run.stages, site.layers[..index], site.frame.width, unseen)
-    invariant keeps_true_nets(run.stages, site.layers, index)
+    invariant keeps_true_silt(run.stages, site.layers, unseen, index)
     invariant identical(run.stages[index], tracker)
     invariant every count, stage in run.stages { holds_last_readings(stage, site.layers, count) }
 
@@ -428,7 +417,9 @@ pub fn follow(site: Site) -> List<Colony> {
     run.stages, site.layers, site.frame.width, unseen, site.layers.size,
   )
   proof if readings.never_change(site.layers) {
-    silt_makes_no_net_change(run.stages, site.layers, site.frame.width, unseen, site.layers.size)
+    silt_gains_and_loses_nothing(
+      run.stages, site.layers, site.frame.width, unseen, site.layers.size,
+    )
   }
 
   tracker.colonies

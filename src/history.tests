@@ -27,7 +27,7 @@ test "a colony that's overgrown by another type isn't linked to it" {
   expect stories(["AA", "BB"]) == ["A1: first_seen, disappeared", "B1: settled"]
 }
 
-test "a net change has what happened under silt, but only since the colony began" {
+test "gains and losses are counted whether or not silt hid them" {
   (maps, nets) = each(
     (["12AA..", "12.AAA", "12.AB."], [0, 1, -2]),
     (["12AAAA", "12????", "12A..."], [0, 0, -3]),
@@ -35,10 +35,19 @@ test "a net change has what happened under silt, but only since the colony began
     (["12A...", "12A???", "12AAA."], [0, 0, 2]),
     (["12A???", "12A???", "12AAA."], [0, 0, 0]),
   )
-  expect follow(site_of(maps))[0].entries.map(entry => entry.net_change) == nets
+  expect follow(site_of(maps))[0].entries.map(entry => {
+    entry.tally.gained + entry.silt.late_gain - entry.tally.lost - entry.silt.late_loss
+  }) == nets
+}
 
-  settler = follow(site_of(["12...", "12A??", "12AAA"]))[0]
-  expect settler.entries.map(entry => entry.net_change) == [0, 0]
+test "a square is uncovered if it hasn't been read since the colony began" {
+  (maps, last) = each(
+    (["12A???", "12A???", "12AAA."], Silt { uncovered: 2 }),
+    (["12A.?", "12A??", "12AA?"], Silt { late_gain: 1 }),
+    (["12...", "12A??", "12AAA"], Silt { late_gain: 2, uncovered: 2 }),
+    (["12AAA", "12A??", "12A.?"], Silt { late_loss: 1, unseen: 1 }),
+  )
+  expect follow(site_of(maps))[0].entries.last()?.silt == last
 }
 
 test "colonies split and merge" {

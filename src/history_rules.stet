@@ -285,16 +285,30 @@ spec fn is_true_step(
     and readings.are_updated(was.last_read, after, next.last_read)
 }
 
-// Each colony that hadn't ended has a true net change in its newest entry.
-spec fn has_true_nets(was: Tracker, next: Tracker, earlier: [Layer], after: [Square]) -> Bool {
+// Each colony that hadn't ended has true counts of silt in its newest entry.
+spec fn has_true_silt(
+  was: Tracker,
+  next: Tracker,
+  earlier: [Layer],
+  before: [Square],
+  after: [Square],
+) -> Bool {
   if was.last_read.size != was.colony_at.size or after.size != next.colony_at.size { return false }
   last = View { squares: was.last_read, colony_at: was.colony_at }
   now = View { squares: after, colony_at: next.colony_at }
   every index, colony in next.colonies {
     (index < was.colonies.size and was.colonies[index].has_ended())
       or (colony.entries.last() is some(entry)
-        and entry.net_change
-          == tally.true_net(earlier, last, now, index, colony.entries[0].survey, after.size))
+        and tally.is_true_silt(
+          entry.silt,
+          earlier,
+          last,
+          before,
+          now,
+          index,
+          colony.entries[0].survey,
+          after.size,
+        ))
   }
 }
 
@@ -327,8 +341,9 @@ spec fn holds_last_readings(tracker: Tracker, layers: [Layer], count: Int) -> Bo
   }
 }
 
-spec fn keeps_true_nets(stages: [Tracker], layers: [Layer], count: Int) -> Bool {
+spec fn keeps_true_silt(stages: [Tracker], layers: [Layer], unseen: [Square], count: Int) -> Bool {
   count < stages.size and count <= layers.size and every index in 0..count {
-    has_true_nets(stages[index], stages[index + 1], layers[..index], layers[index].squares)
+    before = if index == 0 { unseen } else { layers[index - 1].squares }
+    has_true_silt(stages[index], stages[index + 1], layers[..index], before, layers[index].squares)
   }
 }

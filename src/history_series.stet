@@ -72,11 +72,16 @@ proof fn whole_run_keeps_the_rules(
   }
 }
 
-pub spec fn has_no_net_change(colony: Colony) -> Bool {
-  every entry in colony.entries { entry.net_change == 0 }
+pub spec fn never_gains_or_loses(colony: Colony) -> Bool {
+  every entry in colony.entries {
+    entry.tally.gained == 0
+      and entry.tally.lost == 0
+      and entry.silt.late_gain == 0
+      and entry.silt.late_loss == 0
+  }
 }
 
-proof fn silt_makes_no_net_change(
+proof fn silt_gains_and_loses_nothing(
   stages: [Tracker],
   layers: [Layer],
   width: Size,
@@ -85,13 +90,13 @@ proof fn silt_makes_no_net_change(
 ) {
   require is_true_run(stages, layers, width, unseen), count <= layers.size
   require every done, stage in stages { holds_last_readings(stage, layers, done) }
-  require keeps_true_nets(stages, layers, layers.size), readings.never_change(layers)
+  require keeps_true_silt(stages, layers, unseen, layers.size), readings.never_change(layers)
   decreases count
-  claim every colony in stages[count].colonies { has_no_net_change(colony) }
+  claim every colony in stages[count].colonies { never_gains_or_loses(colony) }
 
   if count > 0 {
     survey = count - 1
-    silt_makes_no_net_change(stages, layers, width, unseen, survey)
+    silt_gains_and_loses_nothing(stages, layers, width, unseen, survey)
     last = stages[survey].last_read
     prove every at, square in layers[survey].squares {
       square is :unreadable or last[at] is :unreadable or last[at] == square

@@ -136,25 +136,21 @@ fn tally_of(was: Body, now: Body, before: Chart, after: Chart) -> Tally {
   }
 }
 
-// `past` has all the charts before `after`.
-fn silt_of(was: Body, now: Body, past: [Chart], after: Chart) -> Silt {
+// `past` has all the charts before `after`, and the colony began in survey `start`.
+fn silt_of(was: Body, now: Body, past: [Chart], start: Int, after: Chart) -> Silt {
   buried = if past.last() is some(before) { marked(before, '?') } else { Set() }
+  seen = now.ground.intersection(marked(after, now.letter))
   Silt {
-    late_gain: now.ground.intersection(buried).count(spot => {
+    late_gain: seen.intersection(buried).count(spot => {
       past.last_where(chart => chart[spot] != '?') is some(last) and last[spot] != now.letter
     }),
     late_loss: was.ground.intersection(buried)
       .count(spot => { after[spot] != '?' and after[spot] != now.letter }),
+    unseen: now.ground.size - seen.size,
+    uncovered: seen.count(
+      spot => start < past.size and past[start..].all(chart => chart[spot] == '?')
+    ),
   }
-}
-
-// `lifetime` has the charts since the colony began, up to the one before `after`.
-fn net_change_of(was: Body, now: Body, lifetime: [Chart], after: Chart) -> Int {
-  gains = now.ground.count(spot => {
-    lifetime.last_where(chart => chart[spot] != '?') is some(last) and last[spot] != now.letter
-  })
-
-  gains - was.ground.count(spot => after[spot] != '?' and after[spot] != now.letter)
 }
 
 // `grounds` has, for each survey, the ground that each colony known by then held after it.
@@ -246,10 +242,9 @@ pub fn record_of(charts: [Chart]) -> Record {
         :first_seen
       }
 
-      lifetime = charts[survey - colonies[me].entries.size..survey]
-      net_change = net_change_of(earlier[me], now[me], lifetime, after)
-      silt = silt_of(earlier[me], now[me], charts[..survey], after)
-      colonies[me].entries.push(Entry { survey, status, tally, silt, net_change, ties })
+      start = survey - colonies[me].entries.size
+      silt = silt_of(earlier[me], now[me], charts[..survey], start, after)
+      colonies[me].entries.push(Entry { survey, status, tally, silt, ties })
     }
 
     grounds.push(now)

@@ -67,79 +67,92 @@ pub fn by_colony(before: View, after: View, colony_count: Size) -> List<Tally> {
   tallies
 }
 
-// A colony's true gains less its losses, over the squares before `end`. It began in survey `start`.
-pub spec fn true_net(
+// What a colony's tally leaves out because of silt. A late gain or loss is a change from a square's
+// last reading, where the survey just before couldn't read it.
+pub data Silt {
+  late_gain: Size = 0,
+  late_loss: Size = 0,
+  unseen: Size = 0,     // its ground that's unreadable
+  uncovered: Size = 0,  // its squares that were unreadable from the survey where it began until now
+}
+
+// Counts the squares before `end` that are the colony's ground in `view`, and that pass a test.
+pub spec fn count_held(view: View, colony: Int, end: Int, passes: fn(Int) -> Bool) -> Int {
+  range_list(0, min(end, view.squares.size)).count(at => {
+    view.colony_at[at] is some(holder) and holder == colony and passes(at)
+  })
+}
+
+// Each number is the true count, over the squares before `end`, for a colony that began in survey
+// `start`.
+pub spec fn is_true_silt(
+  silt: Silt,
   earlier: [Layer],
   last: View,
+  before: [Square],
   after: View,
   colony: Int,
   start: Int,
   end: Int,
-) -> Int {
-  gains = range_list(0, min(end, min(last.squares.size, after.squares.size))).count(at => {
-    after.colony_at[at] is some(holder)
-      and holder == colony
+) -> Bool {
+  if last.squares.size != before.size or after.squares.size != before.size { return false }
+  silt.late_gain == count_held(after, colony, end, at => {
+    before[at] is :unreadable
       and after.squares[at] is :coral(_)
       and differs(after.squares[at], last.squares[at])
-      and readings.has_reading_since(earlier, start, at)
   })
-
-  gains - count_seen(last, after, colony, end, (was, now) => differs(was, now))
+    and silt.late_loss == count_held(last, colony, end, at => {
+      before[at] is :unreadable
+        and last.squares[at] is :coral(_)
+        and differs(last.squares[at], after.squares[at])
+    })
+    and silt.unseen == count_held(after, colony, end, at => after.squares[at] is :unreadable)
+    and silt.uncovered == count_held(after, colony, end, at => {
+      before[at] is :unreadable
+        and after.squares[at] is :coral(_)
+        and start < earlier.size
+        and not readings.has_reading_since(earlier, start, at)
+    })
 }
 
-// Returns each colony's gains less its losses, from the `last` readings in the `earlier` layers to
-// the next survey. `start_of` gives the survey that a colony began in. A square that hasn't been
-// read since then is no gain, as the colony may have had it all along.
-pub fn net_changes(
+// Returns those counts for each colony in the survey `after`. The `earlier` layers end with
+// `before`, and have these `last` readings. `start_of` gives the survey that a colony began in. A
+// gain goes to the colony that has the square now, and a loss to the one whose ground it was.
+pub fn under_silt(
   earlier: [Layer],
   last: View,
+  before: [Square],
   after: View,
   colony_count: Size,
   start_of: fn(Size) -> Size,
-) -> List<Int> {
-  require last.squares.size == after.squares.size
+) -> List<Silt> {
+  require last.squares.size == before.size, after.squares.size == before.size
   claim result.size == colony_count
-  claim every colony, net in result {
-    net == true_net(earlier, last, after, colony, start_of(colony), after.squares.size)
+  claim every colony, silt in result {
+    is_true_silt(silt, earlier, last, before, after, colony, start_of(colony), before.size)
   }
-
-  var nets = List.filled(colony_count, 0)
-  for at in 0..after.squares.size {
-    invariant every colony, net in nets {
-      net == true_net(earlier, last, after, colony, start_of(colony), at)
-    }
-
-    change = cover.change(last.squares[at], after.squares[at])
-    if change is :lost | :replaced and last.colony_at[at] is some(colony) { nets[colony] -= 1 }
-    if change is :gained | :replaced and after.colony_at[at] is some(colony) {
-      if readings.is_read_since(earlier, start_of(colony), at) { nets[colony] += 1 }
-    }
-  }
-
-  nets
-}
-
-// What a colony's tally leaves out because of silt. A late gain or loss is a change from a square's
-// last reading, where the survey just before couldn't read it.
-pub data Silt { late_gain: Int = 0, late_loss: Int = 0 }
-
-// Returns those counts for each colony, from the `last` readings to the survey `after`. A gain goes
-// to the colony that has the square now, and a loss to the one whose ground it was.
-pub fn under_silt(last: View, before: [Square], after: View, colony_count: Size) -> List<Silt> {
-  require last.squares.size == after.squares.size, before.size == after.squares.size
-  claim result.size == colony_count
 
   var counts = List.filled(colony_count, Silt {})
-  for at in 0..after.squares.size {
-    if before[at] is not :unreadable { continue }
-
-    change = cover.change(last.squares[at], after.squares[at])
-    if change is :lost | :replaced and last.colony_at[at] is some(colony) {
-      counts[colony].late_loss += 1
+  for at, now in after.squares {
+    invariant every colony, silt in counts {
+      is_true_silt(silt, earlier, last, before, after, colony, start_of(colony), at)
     }
 
-    if change is :gained | :replaced and after.colony_at[at] is some(colony) {
-      counts[colony].late_gain += 1
+    if now is :unreadable {
+      if after.colony_at[at] is some(colony) { counts[colony].unseen += 1 }
+    } else if before[at] is :unreadable {
+      change = cover.change(last.squares[at], now)
+      if change is :lost | :replaced and last.colony_at[at] is some(colony) {
+        counts[colony].late_loss += 1
+      }
+
+      if now is :coral(_) and after.colony_at[at] is some(colony) {
+        if change is :gained | :replaced { counts[colony].late_gain += 1 }
+        start = start_of(colony)
+        if start < earlier.size and not readings.is_read_since(earlier, start, at) {
+          counts[colony].uncovered += 1
+        }
+      }
     }
   }
 

@@ -99,12 +99,12 @@ fn entry_line(entry: Entry, names: [Text]) -> Text {
   "{entry.survey + 1} {t.size} {t.gained} {t.lost} {t.hidden} {t.revealed} {story}"
 }
 
-fn overall_words(entries: [Entry]) -> Text {
+fn overall_words(entries: [Entry], is_undercounted: Bool) -> Text {
   (first, last) = (entries[0], entries[entries.size - 1])
   (from, to) = (first.tally.size, last.tally.size)
   if entries.size == 1 or entries.flat_map(entry => entry.ties).size > 0 { return "not known" }
   if last.status is :disappeared { return "shrank by {from} (100%)" }
-  if to == 0 or from + entries[1..].sum(entry => entry.net_change) != to { return "not known" }
+  if is_undercounted { return "not known" }
   if from == to { return "no change" }
 
   squares = (to - from).abs()
@@ -124,16 +124,21 @@ pub fn report_lines(series: [Dive], shows_growth: Bool) -> List<Text> {
   for index in 1..series.size { lines.append(comparison_lines(series, index, origin)) }
 
   charts = readings(series)
-  colonies = model.histories(charts)
+  record = model.record_of(charts)
+  colonies = record.colonies
   names: List<Text> = colonies.map(colony => "{Char(colony.kind)}{colony.number}")
   if colonies.is_empty() { lines.push("No coral was seen.") }
-  for colony in colonies.sorted_by(colony => colony.kind) {
+  indexes = List.filled_by(colonies.size, index => index)
+  for index in indexes.sorted_by(index => colonies[index].kind) {
+    colony = colonies[index]
     (row, column) = charts[0].keys()[colony.first]
     place = "row {row - origin.0 + 1}, column {column - origin.1 + 1}"
     lines.push("Colony {Char(colony.kind)}{colony.number}, found at {place}")
     lines.push("survey size gained lost hidden revealed")
     lines.append(colony.entries.map(entry => entry_line(entry, names)))
-    if shows_growth { lines.push("overall: {overall_words(colony.entries)}") }
+    if shows_growth {
+      lines.push("overall: {overall_words(colony.entries, record.is_undercounted(charts, index))}")
+    }
   }
 
   lines
