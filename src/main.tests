@@ -76,10 +76,12 @@ test "maps that can't be aligned end the run with 1" with scenarios {
   })
 }
 
+const stray_pin_3 = "pin 3 doesn't agree with the others. Check the maps for a skipped or repeated row or column. If the pin has moved, write ? in its place"
+
 test "a refusal names the map, and says what's wrong with the pins" with scenarios {
   (map, reason) = each(
     ("2.1\n...\n..3", "the pins would only fit if one map were a mirror image"),
-    ("1.2\n3..", "pin 3 doesn't agree with the others. If it has moved, write ? in its place"),
+    ("1.2\n3..", stray_pin_3),
     ("12", "no turn or shift puts the pins on each other"),
   )
   with_tool(() => {
@@ -354,16 +356,21 @@ test "pins that silt hid in the survey before still catch a map that's wrong" wi
       "2...1/..AA./4...3",
       "the pins would only fit if one map were a mirror image",
     ),
-    (
-      "1...2/.AA../?...4",
-      "1...2/.AA../..3.4",
-      "pin 3 doesn't agree with the others. If it has moved, write ? in its place",
-    ),
+    ("1...2/.AA../?...4", "1...2/.AA../..3.4", stray_pin_3),
   )
   with_tool(() => {
     expect run_on(["1...2/.AA../3...4", second, third]) == CommandResult {
       exit_code: 1,
       stderr: "coralmap: can't align s3.txt with the maps before it: {reason}\n",
+    }
+  })
+}
+
+test "a skipped row isn't just blamed on a pin" with scenarios {
+  with_tool(() => {
+    expect run_on(["1..2/..../AA../..../3...", "1..2/AA../..../3..."]) == CommandResult {
+      exit_code: 1,
+      stderr: "coralmap: can't align s2.txt with s1.txt: {stray_pin_3}\n",
     }
   })
 }
