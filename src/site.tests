@@ -97,3 +97,40 @@ test "a map is accepted just when its pins fit all that earlier maps showed" (se
     for pin, point in landed { marks[pin] = point }
   }
 }
+
+// Returns the map with one of its rows skipped, or repeated without its pins.
+fn with_slip(rows: [List<u8>], at: Int, is_repeated: Bool) -> List<List<u8>> {
+  var drawn = copy rows
+  if is_repeated {
+    drawn.insert(at, rows[at].map(mark => if mark.is_digit() { u8('.') } else { mark }))
+  } else {
+    _ = drawn.remove(at)
+  }
+
+  drawn
+}
+
+test "no refusal of a slip in drawing advises hiding a pin before looking for the slip" (
+  seed: u64,
+) {
+  var rng = random.new(seed)
+  spots = rectangle_around([(1, 1), (5, 5)])
+  var chart = Map.of(spots, spot => (spot, u8('.')))
+  for pin in rng.sample("0123456789".bytes, rng.between(3, 5)) {
+    chart[spots[rng.below(spots.size)]] = pin
+  }
+
+  // The second diver may face any way, so that their rows can be the first one's columns.
+  first = survey.parse(Dive { chart, turns: 0 }.file().utf8_lossy())
+  rows = Dive { chart, turns: rng.below(4) }.file().split('\n').map(row => copy row)
+  drawn = with_slip(rows, each(0..5), is_repeated: each(false, true))
+  _ = assemble([
+    first,
+    survey.parse(drawn.join("\n".bytes).utf8_lossy()),
+  ]) catch Misaligned(refusal) {
+    reason = refusal.mismatch.message()
+    if reason.cut_text("write ?") is (earlier_advice, some(_)) {
+      expect earlier_advice.contains("skipped or repeated row or column")
+    }
+  }
+}
