@@ -28,7 +28,8 @@ is caught only if they share three that aren't in a line. With just two, swapped
 either.
 
 A digit means the same spot for the whole series. So a pin that was moved or replaced needs a digit
-that no earlier map used.
+that no earlier map used. A skipped or repeated row or column can look like a moved pin, so check for
+that before writing `?` for a pin that doesn't agree.
 
 ## The report
 

@@ -82,8 +82,9 @@ pub fn Mismatch.message(self) -> Text {
   match self {
     :too_few_pins(count) => "they share {count.with_noun("pin", "pins")}, and need at least 2"
     :mirrored => "the pins would only fit if one map were a mirror image"
-    :stray_pin(pin) =>
-      "pin {pin} doesn't agree with the others. If it has moved, write ? in its place"
+    :stray_pin(pin) => "pin {pin} doesn't agree with the others. "
+      + "Check the maps for a skipped or repeated row or column. "
+      + "If the pin has moved, write ? in its place"
     :pins_disagree => "no turn or shift puts the pins on each other"
   }
 }
