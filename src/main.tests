@@ -1234,3 +1234,94 @@ test "overall growth isn't known if silt hid part of a colony at either end" wit
 
     """)
 }
+
+test "a later, wider map leaves a sure split or merge as it was" with scenarios {
+  expect_report(["12AAA.B.B", "12A.A.BBB", "12A.A.BBB/........."], """
+    Surveys
+      1  s1.txt
+      2  s2.txt
+      3  s3.txt
+
+    {legend}
+
+    Cover from survey 1 to survey 2, in the 7 squares visible in both
+      1  12A-A.B+B
+      2  ?????????
+
+      type  old  gained  lost  new
+      A       3       0     1    2
+      B       2       1     0    3
+      all     5       1     1    5
+
+    Cover from survey 2 to survey 3, in the 7 squares visible in both
+      1  12A.A.BBB
+      2  ?????????
+
+      type  old  gained  lost  new
+      A       2       0     0    2
+      B       3       0     0    3
+      all     5       0     0    5
+
+    Colony A1, found at row 1, column 3
+      survey  size  gained  lost  hidden  revealed
+           1     3       0     0       0         3  first seen
+           2     1       0     1       0         0  shrank by 1; split off A2
+           3     1       0     0       0         0  no change seen
+
+    Colony A2, found at row 1, column 5
+      survey  size  gained  lost  hidden  revealed
+           2     1       0     0       0         0  split from A1
+           3     1       0     0       0         0  no change seen
+
+    Colony B1, found at row 1, column 7
+      survey  size  gained  lost  hidden  revealed
+           1     1       0     0       0         1  first seen
+           2     3       1     0       0         0  grew by 1; merged with B2
+           3     3       0     0       0         0  no change seen
+
+    Colony B2, found at row 1, column 9
+      survey  size  gained  lost  hidden  revealed
+           1     1       0     0       0         1  first seen
+           2     0       0     0       0         0  merged into B1
+
+    """)
+}
+
+test "a row's own map can bring in ground that joins parts" with scenarios {
+  expect_report(["12AAA.B.B", "12A.A.BBB/..???...."], """
+    Surveys
+      1  s1.txt
+      2  s2.txt
+
+    {legend}
+
+    Cover from survey 1 to survey 2, in the 7 squares visible in both
+      1  12A-A.B+B
+      2  ?????????
+
+      type  old  gained  lost  new
+      A       3       0     1    2
+      B       2       1     0    3
+      all     5       1     1    5
+
+    Colony A1, found at row 1, column 3
+      survey  size  gained  lost  hidden  revealed
+           1     3       0     0       0         3  first seen
+           2     1       0     1       0         0  shrank by 1; may have split off A2
+
+    Colony A2, found at row 1, column 5
+      survey  size  gained  lost  hidden  revealed
+           2     1       0     0       0         0  may have split from A1
+
+    Colony B1, found at row 1, column 7
+      survey  size  gained  lost  hidden  revealed
+           1     1       0     0       0         1  first seen
+           2     3       1     0       0         0  grew by 1; may have merged with B2
+
+    Colony B2, found at row 1, column 9
+      survey  size  gained  lost  hidden  revealed
+           1     1       0     0       0         1  first seen
+           2     0       0     0       0         0  may have merged into B1
+
+    """)
+}
