@@ -263,6 +263,15 @@ test "the histories tell of every gain and loss that the summary counts" (seed: 
   }
 }
 
+test "adding later maps never changes a row of a history" (seed: u64) {
+  series = random_dives(seed, 3)
+  whole = printed_rows(series)
+  for count in 1..series.size {
+    expect printed_rows(series[..count])
+      == Map.of_pairs(whole.map((key, rows) => (key, rows)).filter(((key, _)) => key.1 <= count))
+  }
+}
+
 test "the summary of a reef that doesn't change has no gain, loss, recruit or death" (seed: u64) {
   series = random_dives(seed, 0)
   for rows in printed_tables(series, "Cover of") {
