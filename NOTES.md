@@ -30,6 +30,7 @@ None.
     summary doesn't differ.
 14. For each type and survey, the `while hidden` figures in the histories add up to the summary's
     `late-gain` and `late-loss`.
+15. Adding later maps never changes a row of a history.
 
 ## Other rules
 - Letters that meet only at a corner don't touch.
@@ -52,7 +53,11 @@ None.
   leads to them, by steps through those squares. Any that no part leads to stay with the colony, or
   if it merged, go to the one that it overlapped most.
 - `may have` is judged on the parts that split, in the later survey, or that merge, in the earlier
-  one. A part's hidden squares count as its own only if none of that part was seen.
+  one. A part's hidden squares count as its own only if none of that part was seen. Either way, only
+  squares inside the smallest rectangle around the maps up to and including the row's own survey can
+  join them.
+- A history's columns are as wide as their widest number. So a later size of 10,000 or more can move an
+  earlier row's numbers and words to the right, though they stay the same.
 - A refusal of the second map names the first. From the third on, it says `the maps before it`.
 - Ground above or left of the first map has rows and columns of 0 and below.
 - A map of changes covers the smallest rectangle that holds all the maps, and shows the later

@@ -57,7 +57,8 @@ surveys. A colony's history looks like this:
   or is unreadable. Joins chain, even through different colonies' ground, and joined patches count
   as one part. So `AAA`, `A?A`, `A.A` splits only in survey 3.
 - In a split or a merge, the name goes with the largest overlap. `may have` means that other
-  unreadable squares could be joining the parts that looked separate.
+  unreadable squares could be joining the parts that looked separate. Only those inside the smallest
+  rectangle around the maps so far count, so adding later maps never changes a row.
 
 ## Overall growth
 

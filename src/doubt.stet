@@ -1,5 +1,5 @@
 // Tells whether the parts in a split or a merge could be joined where the diver couldn't see.
-import ./grid { Kind, Square }
+import ./grid { Frame, Kind, Point, Square }
 import ./patches { Scene }
 import ./tally { View }
 
@@ -7,8 +7,9 @@ import ./tally { View }
 // keeps is the part that it gives to itself.
 pub data Part { giver: Size, taker: Size }
 
-// A region is a patch that there would be if every unreadable square were of the part's type. What
-// was seen of a part is all in one region. Its hidden squares count only if none of it was seen.
+// A region is a patch that there would be if every unreadable square that may join parts were of
+// the part's type. What was seen of a part is all in one region. Its hidden squares count only if
+// none of it was seen.
 type Regions = seen(Size) | hidden(Set<Size>)
 
 // Regions take a pass over the map for each type, so they're only found when asked for.
@@ -16,29 +17,43 @@ pub type HiddenJoins {
   squares: [Square],
   before: View,
   after: View,
-  width: Size,
+  frame: Frame,
+  mapped: Frame,
   kinds: [Kind],
   regions: Map<Part, Regions> = Map(),
 }
 
-// Looks for joins in `squares`, which are those of either view. `kinds` has each colony's type.
+// Looks for joins in `squares`, which are those of either view, and only in the part of the frame
+// that's `mapped` so far. `kinds` has each colony's type.
 pub fn HiddenJoins.new(
   squares: [Square],
   before: View,
   after: View,
-  width: Size,
+  frame: Frame,
+  mapped: Frame,
   kinds: [Kind],
 ) -> HiddenJoins {
-  HiddenJoins { squares, before, after, width, kinds }
+  HiddenJoins { squares, before, after, frame, mapped, kinds }
 }
 
 fn HiddenJoins.find_regions(edit self, kind: Kind) {
-  filled = @squares.map(square => {
-    if square is :unreadable or square == :coral(kind) { Square.coral(kind) } else { Square.sand }
-  })
+  var filled = List.filled(@squares.size, Square.sand)
+  corner = @mapped.top_left
+  for row in corner.row..corner.row + @mapped.height {
+    start = @frame.index_of(Point { row, column: corner.column })
+    for at in start..start + @mapped.width {
+      if @squares[at] is :unreadable or @squares[at] == :coral(kind) { filled[at] = :coral(kind) }
+    }
+  }
 
   // With nothing left unreadable, only letters that touch are joined.
-  scene = Scene { squares: filled, width: @width, kinds: @kinds, colony_at: @before.colony_at }
+  scene = Scene {
+    squares: filled,
+    width: @frame.width,
+    kinds: @kinds,
+    colony_at: @before.colony_at,
+  }
+
   for at, patch in patches.group(scene).patch_at {
     if @after.squares[at] != :coral(kind) { continue }
     giver = @before.colony_at[at] else continue

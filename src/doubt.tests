@@ -14,7 +14,8 @@ fn were_joinable(
   merged: List<Size?> = next_squares.map(square => if square == :coral('A') { 0 } else { none })
   before = View { squares, colony_at }
   after = View { squares: next_squares, colony_at: merged }
-  var joins = HiddenJoins(squares, before, after, row.size, kinds)
+  frame = Frame { top_left: Point { row: 0, column: 0 }, height: 1, width: row.size }
+  var joins = HiddenJoins(squares, before, after, frame, frame, kinds)
   joins.could_join(Part { giver: one, taker: 0 }, Part { giver: other, taker: 0 })
 }
 

@@ -42,6 +42,10 @@ pub fn Frame.around(points: [Point]) -> Frame {
 
 pub fn Frame.area(self) -> Size { @height * @width }
 
+pub fn Frame.bottom_right(self) -> Point {
+  Point { row: @top_left.row + @height - 1, column: @top_left.column + @width - 1 }
+}
+
 pub fn Frame.index_of(self, point: Point) -> Size {
   require 0 <= point.row - @top_left.row < @height
   require 0 <= point.column - @top_left.column < @width

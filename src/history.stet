@@ -2,7 +2,7 @@
 part history_rules, history_proofs, history_series, history_silt
 
 import ./doubt { HiddenJoins, Part }
-import ./grid { Kind, Square }
+import ./grid { Frame, Kind, Square }
 import ./links { Link, Succession }
 import ./patches { Grouping, Scene }
 import ./readings { last_reading }
@@ -280,10 +280,19 @@ fn status_of(
 }
 
 // Moves on from the `earlier` surveys, whose last showed `before`, to the one that shows `after`.
-fn Tracker.advance(edit self, earlier: [Layer], before: [Square], after: [Square], width: Size) {
+// `mapped` is the part of the frame that they reach together. Nothing here may depend on the rest,
+// which only later maps bring in.
+fn Tracker.advance(
+  edit self,
+  earlier: [Layer],
+  before: [Square],
+  after: [Square],
+  frame: Frame,
+  mapped: Frame,
+) {
   proved require fits_survey(@colonies, @colony_at, before), lives_on_its_ground(self)
   proved require remembers(self, before)
-  claim is_true_step(old self, self, earlier.size, before, after, width)
+  claim is_true_step(old self, self, earlier.size, before, after, frame.width)
   claim has_true_silt(old self, self, earlier, before, after)
 
   // No colony is said to have disappeared while some of its ground is unreadable.
@@ -295,7 +304,7 @@ fn Tracker.advance(edit self, earlier: [Layer], before: [Square], after: [Square
 
   spec was = self
   survey = earlier.size
-  Handover { found, succession, named, colony_at } = @hand_over(after, width)
+  Handover { found, succession, named, colony_at } = @hand_over(after, frame.width)
   old_view = View { squares: before, colony_at: @colony_at }
   new_view = View { squares: after, colony_at }
   kinds = @kinds()
@@ -303,8 +312,8 @@ fn Tracker.advance(edit self, earlier: [Layer], before: [Square], after: [Square
     found,
     succession,
     named,
-    HiddenJoins(before, old_view, new_view, width, kinds),
-    HiddenJoins(after, old_view, new_view, width, kinds),
+    HiddenJoins(before, old_view, new_view, frame, mapped, kinds),
+    HiddenJoins(after, old_view, new_view, frame, mapped, kinds),
     proof_only(was),
     proof_only(new_view),
   )
@@ -401,7 +410,7 @@ pub fn follow(site: Site) -> List<Colony> {
     invariant every count, stage in run.stages { holds_last_readings(stage, site.layers, count) }
 
     before = if index == 0 { unseen[..] } else { site.layers[index - 1].squares[..] }
-    tracker.advance(site.layers[..index], before, layer.squares, site.frame.width)
+    tracker.advance(site.layers[..index], before, layer.squares, site.frame, layer.mapped)
     proof readings_carry_on(
       run.stages[index],
       tracker,

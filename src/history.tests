@@ -158,7 +158,7 @@ test "parts that were seen are in doubt just if unreadable squares could join th
     after = layer.squares
     seen = indexes.filter(at => after[at] is :coral(_))
     held = copy tracker.colony_at
-    tracker.advance(reef.layers[..survey], before, after, width)
+    tracker.advance(reef.layers[..survey], before, after, reef.frame, layer.mapped)
     for giver, colony in tracker.colonies {
       entry = colony.entries.first_where(entry => entry.survey == survey) else continue
       for tie in entry.ties {

@@ -1,6 +1,6 @@
 // A slow, plain version of the colony histories, on sets of spots. It's written from README.md and
 // NOTES.md, and uses only the program's types.
-import ./dives { Chart, Spot }
+import ./dives { Chart, Dive, Spot, readings, rectangle_around }
 import ./history { Colony, Entry, Relation, Status, Tie }
 import ./tally { Silt, Tally }
 
@@ -119,8 +119,8 @@ fn as_it_looked(part: Body, chart: Chart) -> Set<Spot> {
   if visible.is_empty() { part.ground } else { visible }
 }
 
-fn could_join(one: Body, other: Body, chart: Chart) -> Bool {
-  ways = marked(chart, one.letter).union(marked(chart, '?'))
+fn could_join(one: Body, other: Body, chart: Chart, mapped: Set<Spot>) -> Bool {
+  ways = marked(chart, one.letter).union(marked(chart, '?')).intersection(mapped)
   leads_to(as_it_looked(one, chart), as_it_looked(other, chart), ways)
 }
 
@@ -167,12 +167,14 @@ pub fn Record.is_undercounted(self, charts: [Chart], colony: Int) -> Bool {
     })
 }
 
-pub fn histories(charts: [Chart]) -> List<Colony> { record_of(charts).colonies }
+pub fn histories(series: [Dive]) -> List<Colony> { record_of(series).colonies }
 
-pub fn record_of(charts: [Chart]) -> Record {
+pub fn record_of(series: [Dive]) -> Record {
+  charts = readings(series)
   var colonies = List<Colony>(), earlier = List<Body>(), grounds = List<List<Body>>()
   var before = Map.of_pairs(charts[0].map((spot, _) => (spot, u8('?'))))
   for survey, after in charts {
+    mapped = Set.of(rectangle_around(series[..=survey].flat_map(dive => dive.chart.keys())))
     found = parts_in(after, earlier)
     var seen = earlier.map(body => Body { letter: body.letter, ground: Set() })
     for patch, name in names_for(earlier, found) {
@@ -217,8 +219,8 @@ pub fn record_of(charts: [Chart]) -> Record {
           }
 
           moved = passed(earlier[giver], seen[taker])
-          is_in_doubt = could_join(moved, passed(earlier[giver], seen[giver]), after)
-            or could_join(moved, passed(earlier[taker], seen[taker]), before)
+          is_in_doubt = could_join(moved, passed(earlier[giver], seen[giver]), after, mapped)
+            or could_join(moved, passed(earlier[taker], seen[taker]), before, mapped)
           ties.push(Tie { relation, other, is_in_doubt })
         }
       }

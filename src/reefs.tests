@@ -30,12 +30,12 @@ test "the random reefs reach past the first map, and have every kind of event" {
 
 test "the histories match a plain model" (seed: u64) {
   series = random_dives(seed, 3)
-  expect history.follow(assemble(series)) == model.histories(readings(series))
+  expect history.follow(assemble(series)) == model.histories(series)
 }
 
 test "the histories match it on a reef that keeps splitting and merging" (seed: u64) {
   series = restless_dives(seed)[..4]
-  expect history.follow(assemble(series)) == model.histories(readings(series))
+  expect history.follow(assemble(series)) == model.histories(series)
 }
 
 test "murky water alone shows no growth, loss, split or sure merge" (seed: u64) {
@@ -101,22 +101,41 @@ test "the colonies' numbers add up, and agree with the cover" (seed: u64) {
 }
 
 // The report, after its list of surveys.
-fn findings(series: [Dive]) -> Text {
+fn findings(series: [Dive], has_doubts: Bool = true) -> Text {
   reef = assemble(series)
-  text = report.write(series.map(_ => "map"), reef, history.follow(reef))
+  var colonies = history.follow(reef)
+  for edit colony in colonies {
+    for edit entry in colony.entries {
+      for edit tie in entry.ties { tie.is_in_doubt = tie.is_in_doubt and has_doubts }
+    }
+  }
+
+  text = report.write(series.map(_ => "map"), reef, colonies)
   text.cut_text("\n\n").1 else panic("a report has several sections")
+}
+
+// Redraws each later map unturned, with ? out to the rectangle around the first `reach(index)`
+// maps.
+fn padded(series: [Dive], reach: fn(Int) -> Int) -> List<Dive> {
+  List.filled_by(series.size, index => {
+    if index == 0 { return series[0] }
+    spots = readings(series[..reach(index)])[0].keys()
+    Dive {
+      chart: Map.of(spots, spot => (spot, series[index].chart.get(spot) else u8('?'))),
+      turns: 0,
+    }
+  })
 }
 
 test "later divers can face any way, and leave out an unreadable edge" (seed: u64) {
   series = random_dives(seed, 3)
-  var whole = copy series
-  for index, reading in readings(series) {
-    if index == 0 { continue }
-    chart = Map.of(reading.keys(), spot => (spot, series[index].chart.get(spot) else u8('?')))
-    whole[index] = Dive { chart, turns: 0 }
-  }
+  expect findings(series) == findings(padded(series, index => index + 1))
+}
 
-  expect findings(series) == findings(whole)
+test "an unreadable edge that no earlier map reached changes nothing but a may have" (seed: u64) {
+  series = random_dives(seed, 3)
+  whole = padded(series, _ => series.size)
+  expect findings(series, has_doubts: false) == findings(whole, has_doubts: false)
 }
 
 test "--growth only adds a line to the end of each history" (seed: u64) {
@@ -154,7 +173,7 @@ test "overall growth is known if nothing split, merged, was hidden or was reveal
 test "a living colony has an overall growth just if both of its sizes are whole" (seed: u64) {
   series = random_dives(seed, each(0, 1, 3))
   charts = readings(series)
-  record = model.record_of(charts)
+  record = model.record_of(series)
   for index, colony in history.follow(assemble(series)) {
     entries = colony.entries
     if entries.size > 1

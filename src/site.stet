@@ -5,8 +5,9 @@ import ./align { Mismatch, Placement, count_shared, hits_marks, lands, source_of
 import ./grid { Frame, Grid, Point, Square }
 import ./survey { Pin, Survey }
 
-// A survey in the site's frame. Ground that its map left out is unreadable.
-pub data Layer { placement: Placement, squares: List<Square>, pins: Map<Pin, Point> }
+// A survey in the site's frame. Ground that its map left out is unreadable. `mapped` is the
+// smallest rectangle around its map and all the earlier ones.
+pub data Layer { placement: Placement, squares: List<Square>, pins: Map<Pin, Point>, mapped: Frame }
 
 pub data Site { frame: Frame, layers: List<Layer> }
 
@@ -183,18 +184,23 @@ pub fn assemble(surveys: [Survey]) -> Site {
   }
 
   placements = place_all(surveys)
-  var corners = List<Point>()
+  var mapped = List<Frame>()
   for index, each_survey in surveys {
     far_corner = Point { row: each_survey.grid.height - 1, column: each_survey.grid.width - 1 }
-    corners.push(placements[index].move(Point { row: 0, column: 0 }))
-    corners.push(placements[index].move(far_corner))
+    var corners: List<Point> = [
+      placements[index].move(Point { row: 0, column: 0 }),
+      placements[index].move(far_corner),
+    ]
+    if mapped.last() is some(so_far) { corners.append([so_far.top_left, so_far.bottom_right()]) }
+    mapped.push(Frame.around(corners))
   }
 
-  frame = Frame.around(corners)
+  frame = mapped[surveys.size - 1]
   layers = List.filled_by(surveys.size, index => Layer {
     placement: placements[index],
     squares: lay(surveys[index].grid, placements[index], frame),
     pins: move_pins(surveys[index].pins, placements[index]),
+    mapped: mapped[index],
   })
 
   Site { frame, layers }

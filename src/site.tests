@@ -17,6 +17,17 @@ test "ground that a map leaves out is unreadable" {
   expect site.layers[1].squares == squares_of("CCC?/D???/????")
 }
 
+test "each layer has the rectangle around the maps so far" {
+  site = site_of(["12A", "CCC/D12", "1/2/A/A", "12"])
+  expect site.layers.map(layer => (layer.mapped.top_left, layer.mapped.height, layer.mapped.width))
+    == [
+      (Point { row: 0, column: 0 }, 1, 3),
+      (Point { row: -1, column: -1 }, 2, 4),
+      (Point { row: -1, column: -1 }, 2, 5),
+      (Point { row: -1, column: -1 }, 2, 5),
+    ]
+}
+
 test "alignment carries on through pins that are lost and replaced" {
   site = site_of(["1A2/.B.", "31/BA/42", "4B3/.A."])
   expect site.layers.map(layer => layer.placement.turn) == [Turn.unturned, :three_quarter, :half]

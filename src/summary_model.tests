@@ -130,7 +130,7 @@ fn fate_numbers(charts: [Chart], record: Record, letters: [u8]) -> Text {
 // Returns the lines after the list of surveys that aren't blank.
 pub fn table_lines(series: [Dive]) -> List<Text> {
   charts = readings(series)
-  record = model.record_of(charts)
+  record = model.record_of(series)
   marks = Set.of(charts.flat_map(chart => chart.values()))
   letters = marks.keys().filter(mark => mark.is_letter()).sorted()
   var lines = List<Text>()

@@ -124,7 +124,7 @@ pub fn report_lines(series: [Dive], shows_growth: Bool) -> List<Text> {
   for index in 1..series.size { lines.append(comparison_lines(series, index, origin)) }
 
   charts = readings(series)
-  record = model.record_of(charts)
+  record = model.record_of(series)
   colonies = record.colonies
   names: List<Text> = colonies.map(colony => "{Char(colony.kind)}{colony.number}")
   if colonies.is_empty() { lines.push("No coral was seen.") }
