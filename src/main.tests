@@ -1325,3 +1325,36 @@ test "a row's own map can bring in ground that joins parts" with scenarios {
 
     """)
 }
+
+test "only a colony that disappeared has shrunk by 100%" with scenarios {
+  (sand, lost) = (".".repeat(199), "-".repeat(199))
+  expect_growth(["12{"A".repeat(200)}/..{"B".repeat(200)}", "12A{sand}/...{sand}"], """
+    Surveys
+      1  s1.txt
+      2  s2.txt
+
+    {legend}
+
+    Cover from survey 1 to survey 2, in the 402 squares visible in both
+      1  12A{lost}
+      2  ..-{lost}
+
+      type  old  gained  lost  new
+      A     200       0   199    1
+      B     200       0   200    0
+      all   400       0   399    1
+
+    Colony A1, found at row 1, column 3
+      survey  size  gained  lost  hidden  revealed
+           1   200       0     0       0       200  first seen
+           2     1       0   199       0         0  shrank by 199
+      overall: shrank by 199 (99%)
+
+    Colony B1, found at row 2, column 3
+      survey  size  gained  lost  hidden  revealed
+           1   200       0     0       0       200  first seen
+           2     0       0   200       0         0  disappeared
+      overall: shrank by 200 (100%)
+
+    """)
+}
