@@ -45,6 +45,11 @@ pub fn overall(entries: [Entry]) -> Growth {
     }
   }
 
+  // Readers take a loss of 100% for a death, so a colony that's still seen never has one.
+  claim if result is :shrank(given) and entries.last() is some(end) and end.tally.size > 0 {
+    given.percent < 100
+  }
+
   if entries.size < 2 or entries.any(entry => not entry.ties.is_empty()) { return :not_known }
 
   (first, last) = (entries[0], entries[entries.size - 1])
