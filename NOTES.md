@@ -31,6 +31,7 @@ None.
 14. For each type and survey, the `while hidden` figures in the histories add up to the summary's
     `late-gain` and `late-loss`.
 15. Adding later maps never changes a row of a history.
+16. A colony that's still seen has never shrunk by 100%.
 
 ## Other rules
 - Letters that meet only at a corner don't touch.

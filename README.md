@@ -71,8 +71,8 @@ With `--growth`, each history ends with a line that compares its last size with 
       overall: grew by 3 (150%)
 
 It says `grew by`, `shrank by` or `no change`. The percentage is of the first size, to the nearest
-whole number with halves rounded up, so a colony that disappeared has shrunk by 100%. It says
-`not known` if:
+whole number with halves rounded up. A colony that disappeared has shrunk by 100%, and one that's
+still seen by 99% at most. It says `not known` if:
 
 - the history has only one row.
 - it tells of any split or merge, including a part passed or joined, and a `may have`.

@@ -39,6 +39,7 @@ pub fn overall(entries: [Entry]) -> Growth {
     (from, to) = (start.tally.size, end.tally.size)
     match result {
       :grew(given) => to > from and is_exact(given, to - from, from)
+      :shrank(given) if 0 < 200 * to <= from => given.squares == from - to and given.percent == 99
       :shrank(given) => to < from and is_exact(given, from - to, from)
       :no_change => to == from
       :not_known => true
@@ -68,7 +69,10 @@ pub fn overall(entries: [Entry]) -> Growth {
   } else if difference > 0 {
     :grew(amount(difference, first.tally.size))
   } else if difference < 0 {
-    :shrank(amount(-difference, first.tally.size))
+    loss = amount(-difference, first.tally.size)
+    :shrank(
+      if last.tally.size > 0 { Amount { ..loss, percent: min(loss.percent, 99) } } else { loss }
+    )
   } else {
     :no_change
   }

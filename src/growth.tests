@@ -11,6 +11,14 @@ test "a percentage goes to the nearest whole number, halves up" {
   expect amount(squares, first_size) == Amount { squares, percent }
 }
 
+test "a colony that's still seen has shrunk by 99% at most, and other rounding stays" {
+  (from, to, percent) = each((200, 1, 99), (1000, 1, 99), (199, 1, 99), (200, 3, 99), (200, 4, 98))
+  expect growth_of(["A".repeat(from), "A".repeat(to).pad_end(from, '.')])
+    == :shrank(Amount { squares: from - to, percent })
+  expect growth_of(["A".repeat(200).pad_end(399, '.'), "A".repeat(399)])
+    == :grew(Amount { squares: 199, percent: 100 })
+}
+
 test "growth isn't known after a passed part, a may have, or a split and then death" {
   expect growth_of(["AAAA.AA", "AA.AAAA"]) == :not_known
   expect growth_of(["AA.AAAA", "AAAA.AA"]) == :not_known

@@ -108,7 +108,8 @@ fn overall_words(entries: [Entry], is_undercounted: Bool) -> Text {
   if from == to { return "no change" }
 
   squares = (to - from).abs()
-  percent = (F64(100 * squares) / F64(from)).round()
+  nearest = (F64(100 * squares) / F64(from)).round()
+  percent = if to < from and nearest == 100.0 { 99.0 } else { nearest }
   "{if to > from { "grew" } else { "shrank" }} by {squares} ({percent}%)"
 }
 
