@@ -323,6 +323,7 @@ fn Tracker.advance(
     @colonies[colony].entries.first()?.survey else survey
   })
 
+  had_ground = find_holders(@colony_at, @colonies.size)
   has_ground = find_holders(colony_at, @colonies.size)
   has_unread = find_unread(colony_at, @last_read, @colonies.size)
   proof ended_colonies_stay_away(was, new_view)
@@ -343,7 +344,8 @@ fn Tracker.advance(
             == (all_named[done].entries.first()?.survey else survey))
     }
 
-    if colony.has_ended() { continue }
+    // It has ended. Most have in a long series, and it's slow to look in each one's entries.
+    if not had_ground[index] and not has_ground[index] { continue }
     status = status_of(
       colony.entries.is_empty(),
       tallies[index],
