@@ -78,10 +78,44 @@ pub fn overall(entries: [Entry]) -> Growth {
   }
 }
 
+proof fn changes_add_up(entries: [Entry], last: Size) {
+  require last < entries.size, history.adds_up(entries)
+  require every entry in entries { entry.ties.is_empty() and entry.silt.uncovered == 0 }
+  decreases last
+  claim history.ground_size(entries[last])
+    == entries[0].tally.size + entries[1..last + 1].sum(entry => history.net_change(entry))
+
+  if last > 0 { changes_add_up(entries, last - 1) }
+}
+
+// Any difference that's given for a colony that's still seen is the squares that it gained less
+// those that it lost, after its first survey.
+pub proof fn growth_is_gains_less_losses(site: Site, index: Size) {
+  claim if history.follow(site).get(index) is some(colony)
+      and colony.entries.last() is some(last)
+      and last.tally.size > 0 {
+    net = colony.entries[1..].sum(entry => history.net_change(entry))
+    match overall(colony.entries) {
+      :grew(given) => net == given.squares
+      :shrank(given) => net == -given.squares
+      :no_change => net == 0
+      :not_known => true
+    }
+  }
+
+  if history.follow(site).get(index) is some(colony)
+      and is_measurable(colony.entries)
+      and colony.entries.last()?.status != :disappeared {
+    changes_add_up(colony.entries, colony.entries.size - 1)
+  }
+}
+
 // On a reef that doesn't change, no colony grows or shrinks overall, whatever silt hides.
 pub proof fn silt_is_never_growth_or_loss(site: Site, index: Size) {
   require readings.never_change(site.layers)
   claim if history.follow(site).get(index) is some(colony) {
     overall(colony.entries) is :no_change | :not_known
   }
+
+  growth_is_gains_less_losses(site, index)
 }

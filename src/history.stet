@@ -1,5 +1,5 @@
 // Follows each colony through the surveys of a site.
-part history_rules, history_proofs, history_series, history_silt
+part history_rules, history_proofs, history_series, history_silt, history_sums
 
 import ./doubt { HiddenJoins, Part }
 import ./grid { Frame, Kind, Square }
@@ -390,6 +390,7 @@ pub fn follow(site: Site) -> List<Colony> {
 
   claim have_own_names(result)
   claim every colony in result { is_unbroken(colony, site.layers.size) }
+  claim every colony in result { adds_up(colony.entries) }
 
   // On a reef that doesn't change, nothing is recruited and nothing dies, whatever silt hides.
   claim if readings.never_change(site.layers) {
@@ -427,6 +428,10 @@ pub fn follow(site: Site) -> List<Colony> {
   proof whole_run_keeps_the_rules(
     run.stages, site.layers, site.frame.width, unseen, site.layers.size,
   )
+  proof if site.layers.size > 0 {
+    whole_run_adds_up(run.stages, site.layers, site.frame.width, unseen, site.layers.size)
+  }
+
   proof if readings.never_change(site.layers) {
     silt_gains_and_loses_nothing(
       run.stages, site.layers, site.frame.width, unseen, site.layers.size,

@@ -81,6 +81,45 @@ pub spec fn never_gains_or_loses(colony: Colony) -> Bool {
   }
 }
 
+proof fn same_readings_are_no_change(
+  was: Tracker,
+  next: Tracker,
+  earlier: [Layer],
+  before: [Square],
+  after: [Square],
+  width: Size,
+) {
+  require is_true_step(was, next, earlier.size, before, after, width)
+  require has_true_silt(was, next, earlier, before, after), remembers(was, before)
+  require every at, square in after {
+    square is :unreadable or was.last_read[at] is :unreadable or was.last_read[at] == square
+  }
+
+  require every colony in was.colonies { never_gains_or_loses(colony) }
+  claim every colony in next.colonies { never_gains_or_loses(colony) }
+
+  last = View { squares: was.last_read, colony_at: was.colony_at }
+  now = View { squares: after, colony_at: next.colony_at }
+  prove every index in 0..next.colonies.size {
+    tally.count_late(now, last, before, index, after.size) == 0
+  }
+
+  prove every index in 0..next.colonies.size {
+    tally.count_late(last, now, before, index, after.size) == 0
+  }
+
+  prove every index, colony in next.colonies { never_gains_or_loses(colony) } by {
+    prove is_updated(
+      was,
+      View { squares: before, colony_at: was.colony_at },
+      now,
+      earlier.size,
+      index,
+      colony,
+    )
+  }
+}
+
 proof fn silt_gains_and_loses_nothing(
   stages: [Tracker],
   layers: [Layer],
@@ -89,6 +128,7 @@ proof fn silt_gains_and_loses_nothing(
   count: Size,
 ) {
   require is_true_run(stages, layers, width, unseen), count <= layers.size
+  require every square in unseen { square is :unreadable }
   require every done, stage in stages { holds_last_readings(stage, layers, done) }
   require keeps_true_silt(stages, layers, unseen, layers.size), readings.never_change(layers)
   decreases count
@@ -96,11 +136,16 @@ proof fn silt_gains_and_loses_nothing(
 
   if count > 0 {
     survey = count - 1
+    before = if survey == 0 { unseen } else { layers[survey - 1].squares }
     silt_gains_and_loses_nothing(stages, layers, width, unseen, survey)
-    last = stages[survey].last_read
-    prove every at, square in layers[survey].squares {
-      square is :unreadable or last[at] is :unreadable or last[at] == square
-    }
+    same_readings_are_no_change(
+      stages[survey],
+      stages[count],
+      layers[..survey],
+      before,
+      layers[survey].squares,
+      width,
+    )
   }
 }
 

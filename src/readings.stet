@@ -12,6 +12,9 @@ pub spec fn reading(layers: [Layer], survey: Int, at: Int) -> Square {
 // What a square showed when it was last readable, in the first `count` layers.
 pub spec fn last_reading(layers: [Layer], count: Int, at: Int) -> Square {
   claim result is :unreadable or any survey in 0..count { result == reading(layers, survey, at) }
+  claim if result is :unreadable and count <= layers.size {
+    every survey in 0..count { reading(layers, survey, at) is :unreadable }
+  }
 
   if count <= 0 or count > layers.size { return :unreadable }
   square = reading(layers, count - 1, at)

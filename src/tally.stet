@@ -83,6 +83,17 @@ pub spec fn count_held(view: View, colony: Int, end: Int, passes: fn(Int) -> Boo
   })
 }
 
+// Counts those where `view` shows its coral, `other` shows something else, and `between` is
+// unreadable.
+pub spec fn count_late(view: View, other: View, between: [Square], colony: Int, end: Int) -> Int {
+  count_held(view, colony, end, at => {
+    between.get(at) is some(:unreadable)
+      and view.squares[at] is :coral(_)
+      and other.squares.get(at) is some(square)
+      and differs(view.squares[at], square)
+  })
+}
+
 // Each number is the true count, over the squares before `end`, for a colony that began in survey
 // `start`.
 pub spec fn is_true_silt(
@@ -96,16 +107,8 @@ pub spec fn is_true_silt(
   end: Int,
 ) -> Bool {
   if last.squares.size != before.size or after.squares.size != before.size { return false }
-  silt.late_gain == count_held(after, colony, end, at => {
-    before[at] is :unreadable
-      and after.squares[at] is :coral(_)
-      and differs(after.squares[at], last.squares[at])
-  })
-    and silt.late_loss == count_held(last, colony, end, at => {
-      before[at] is :unreadable
-        and last.squares[at] is :coral(_)
-        and differs(last.squares[at], after.squares[at])
-    })
+  silt.late_gain == count_late(after, last, before, colony, end)
+    and silt.late_loss == count_late(last, after, before, colony, end)
     and silt.unseen == count_held(after, colony, end, at => after.squares[at] is :unreadable)
     and silt.uncovered == count_held(after, colony, end, at => {
       before[at] is :unreadable
@@ -157,4 +160,51 @@ pub fn under_silt(
   }
 
   counts
+}
+
+pub spec fn count_ground(view: View, colony: Int) -> Int {
+  count_held(view, colony, view.squares.size, _ => true)
+}
+
+// No ground passes between this colony and another. It has any square that's still as it was `last`
+// read or is unreadable just if it had it before, and otherwise just coral that it had or has.
+spec fn keeps_to_itself(last: View, after: View, colony: Size) -> Bool {
+  last.squares.size == after.squares.size and every at, now in after.squares {
+    (had, has) = (last.colony_at[at] == colony, after.colony_at[at] == colony)
+    (not had or last.squares[at] is :coral(_))
+      and if now is :unreadable or now == last.squares[at] {
+        had == has
+      } else {
+        not has or (now is :coral(_) and not had)
+      }
+  }
+}
+
+// So if each of its squares had been read before, its ground changes by just its gains and losses.
+pub proof fn ground_changes_by_gains_and_losses(
+  last: View,
+  before: View,
+  after: View,
+  colony: Size,
+  end: Size,
+) {
+  require keeps_to_itself(last, after, colony),
+    last.colony_at == before.colony_at,
+    end <= after.squares.size
+  require every at, square in last.squares {
+    (before.squares[at] is :unreadable or before.squares[at] == square)
+      and (square is not :unreadable or after.colony_at[at] != colony)
+  }
+
+  decreases end
+  claim count_held(after, colony, end, _ => true)
+    == count_held(before, colony, end, _ => true)
+      + count_seen(after, before, colony, end, (now, was) => differs(now, was))
+      + count_late(after, last, before.squares, colony, end)
+      - count_seen(before, after, colony, end, (was, now) => differs(was, now))
+      - count_late(last, after, before.squares, colony, end)
+
+  if end > 0 {
+    ground_changes_by_gains_and_losses(last, before, after, colony, end - 1)
+  }
 }
