@@ -391,6 +391,12 @@ pub fn follow(site: Site) -> List<Colony> {
   claim have_own_names(result)
   claim every colony in result { is_unbroken(colony, site.layers.size) }
   claim every colony in result { adds_up(colony.entries) }
+  claim every survey, layer in site.layers {
+    every kind: Kind {
+      tells_late(result, site.layers, layer.squares.size, kind, survey, true)
+        and tells_late(result, site.layers, layer.squares.size, kind, survey, false)
+    }
+  }
 
   // On a reef that doesn't change, nothing is recruited and nothing dies, whatever silt hides.
   claim if readings.never_change(site.layers) {
@@ -430,6 +436,18 @@ pub fn follow(site: Site) -> List<Colony> {
   )
   proof if site.layers.size > 0 {
     whole_run_adds_up(run.stages, site.layers, site.frame.width, unseen, site.layers.size)
+  }
+
+  prove every survey, layer in site.layers {
+    every kind: Kind {
+      every is_gain: Bool {
+        tells_late(tracker.colonies, site.layers, layer.squares.size, kind, survey, is_gain)
+      }
+    }
+  } by {
+    whole_run_tells_late(
+      run.stages, site.layers, site.frame.width, unseen, site.layers.size, kind, survey, is_gain,
+    )
   }
 
   proof if readings.never_change(site.layers) {

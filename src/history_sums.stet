@@ -122,3 +122,205 @@ proof fn whole_run_adds_up(
     )
   }
 }
+
+// A colony's `while hidden` figure in one survey, if it's of this type: its gain, or else its loss.
+pub spec fn late_figure(colony: Colony, kind: Kind, survey: Int, is_gain: Bool) -> Int {
+  entry = entry_of(colony, survey) else return 0
+  if colony.kind != kind {
+    0
+  } else if is_gain {
+    entry.silt.late_gain
+  } else {
+    entry.silt.late_loss
+  }
+}
+
+// The survey before couldn't read the square, and it has since come to show this type, or else has
+// ceased to.
+pub spec fn is_late(layers: [Layer], kind: Kind, survey: Int, is_gain: Bool, at: Int) -> Bool {
+  (last, now) = (last_reading(layers, survey, at), readings.reading(layers, survey, at))
+  (with_it, without) = if is_gain { (now, last) } else { (last, now) }
+  readings.reading(layers, survey - 1, at) is :unreadable
+    and with_it == :coral(kind)
+    and without is not :unreadable
+    and without != with_it
+}
+
+// The figures in the histories count each such square once.
+pub spec fn tells_late(
+  colonies: [Colony],
+  layers: [Layer],
+  area: Int,
+  kind: Kind,
+  survey: Int,
+  is_gain: Bool,
+) -> Bool {
+  colonies.sum(colony => late_figure(colony, kind, survey, is_gain))
+    == range_list(0, area).count(at => is_late(layers, kind, survey, is_gain, at))
+}
+
+// If each of the first `count` colonies counts its own of some squares, they count all that they
+// hold.
+proof fn shares_add_up(
+  colonies: [Colony],
+  colony_at: [Size?],
+  count: Size,
+  share: fn(Colony) -> Int,
+  passes: fn(Int) -> Bool,
+) {
+  require count <= colonies.size
+  require every index, colony in colonies {
+    share(colony) == range_list(0, colony_at.size)
+      .count(at => colony_at[at] is some(holder) and holder == index and passes(at))
+  }
+
+  decreases count
+  claim colonies[..count].sum(share) == range_list(0, colony_at.size)
+    .count(at => colony_at[at] is some(holder) and holder < count and passes(at))
+
+  if count > 0 { shares_add_up(colonies, colony_at, count - 1, share, passes) }
+}
+
+proof fn figure_is_its_share(
+  was: Tracker,
+  next: Tracker,
+  layers: [Layer],
+  survey: Size,
+  before: [Square],
+  width: Size,
+  kind: Kind,
+  is_gain: Bool,
+  index: Size,
+) {
+  require survey < layers.size, index < next.colonies.size
+  require is_true_step(was, next, survey, before, layers[survey].squares, width)
+  require has_true_silt(was, next, layers[..survey], before, layers[survey].squares)
+  require holds_last_readings(was, layers, survey), is_unbroken(next.colonies[index], survey + 1)
+  require index >= was.colonies.size or is_unbroken(was.colonies[index], survey)
+  require every at, square in before { square == readings.reading(layers, survey - 1, at) }
+
+  spec colony_at = if is_gain { next.colony_at } else { was.colony_at }
+  claim late_figure(next.colonies[index], kind, survey, is_gain)
+    == range_list(0, colony_at.size).count(at => {
+      colony_at[at] is some(holder)
+        and holder == index
+        and is_late(layers, kind, survey, is_gain, at)
+    })
+
+  colony = next.colonies[index]
+  now = View { squares: layers[survey].squares, colony_at: next.colony_at }
+  prove is_updated(
+    was,
+    View { squares: before, colony_at: was.colony_at },
+    now,
+    survey,
+    index,
+    colony,
+  )
+  if index < was.colonies.size and was.colonies[index].has_ended() {
+    prove entry_of(colony, survey) is none
+    prove not holds_ground(colony_at, index)
+  } else {
+    prove entry_of(colony, survey) == colony.entries.last()
+  }
+}
+
+proof fn old_figures_stay(
+  was: Tracker,
+  next: Tracker,
+  newest: Size,
+  before: [Square],
+  after: [Square],
+  width: Size,
+  kind: Kind,
+  survey: Size,
+  is_gain: Bool,
+) {
+  require is_true_step(was, next, newest, before, after, width), survey < newest
+  require every colony in was.colonies { is_unbroken(colony, newest) }
+  claim next.colonies.sum(colony => late_figure(colony, kind, survey, is_gain))
+    == was.colonies.sum(colony => late_figure(colony, kind, survey, is_gain))
+
+  prove every index, colony in next.colonies {
+    late_figure(colony, kind, survey, is_gain)
+      == if was.colonies.get(index) is some(earlier) {
+        late_figure(earlier, kind, survey, is_gain)
+      } else {
+        0
+      }
+  }
+
+  prove next.colonies[..was.colonies.size].sum(colony => late_figure(colony, kind, survey, is_gain))
+    == was.colonies.sum(colony => late_figure(colony, kind, survey, is_gain))
+  prove next.colonies[was.colonies.size..].sum(colony => late_figure(colony, kind, survey, is_gain))
+    == 0
+}
+
+proof fn whole_run_tells_late(
+  stages: [Tracker],
+  layers: [Layer],
+  width: Size,
+  unseen: [Square],
+  count: Size,
+  kind: Kind,
+  survey: Size,
+  is_gain: Bool,
+) {
+  require is_true_run(stages, layers, width, unseen), survey < count <= layers.size
+  require every square in unseen { square is :unreadable }
+  require every done, stage in stages { holds_last_readings(stage, layers, done) }
+  require keeps_true_silt(stages, layers, unseen, layers.size)
+  decreases count
+  claim tells_late(
+    stages[count].colonies,
+    layers,
+    layers[survey].squares.size,
+    kind,
+    survey,
+    is_gain,
+  )
+
+  newest = count - 1
+  before = if newest == 0 { unseen } else { layers[newest - 1].squares }
+  (was, next) = (stages[newest], stages[count])
+  whole_run_keeps_the_rules(stages, layers, width, unseen, newest)
+  if survey < newest {
+    whole_run_tells_late(stages, layers, width, unseen, newest, kind, survey, is_gain)
+    old_figures_stay(
+      was,
+      next,
+      newest,
+      before,
+      layers[newest].squares,
+      width,
+      kind,
+      survey,
+      is_gain,
+    )
+  } else {
+    whole_run_keeps_the_rules(stages, layers, width, unseen, count)
+    colony_at = if is_gain { next.colony_at } else { was.colony_at }
+    prove every index, colony in next.colonies {
+      late_figure(colony, kind, survey, is_gain) == range_list(0, colony_at.size).count(at => {
+        colony_at[at] is some(holder)
+          and holder == index
+          and is_late(layers, kind, survey, is_gain, at)
+      })
+    } by {
+      figure_is_its_share(was, next, layers, survey, before, width, kind, is_gain, index)
+    }
+
+    shares_add_up(
+      next.colonies,
+      colony_at,
+      next.colonies.size,
+      colony => late_figure(colony, kind, survey, is_gain),
+      at => is_late(layers, kind, survey, is_gain, at),
+    )
+    prove every at, holder in colony_at {
+      if is_late(layers, kind, survey, is_gain, at) {
+        holder is some(index) and index < next.colonies.size
+      }
+    }
+  }
+}

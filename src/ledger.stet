@@ -2,6 +2,7 @@
 part ledger_rules
 
 import ./grid { Kind, Square }
+import ./history { Colony }
 import ./readings { last_reading, reading }
 import ./site { Layer, Site }
 

@@ -88,6 +88,34 @@ pub proof fn totals_follow(before: Page, page: Page, kinds: [Kind]) {
   claim follows(before.total(kinds), page.total(kinds))
 }
 
+spec fn is_told(row: Row, colonies: [Colony], kind: Kind, survey: Int) -> Bool {
+  row.late_gain == colonies.sum(colony => history.late_figure(colony, kind, survey, true))
+    and row.late_loss == colonies.sum(colony => history.late_figure(colony, kind, survey, false))
+}
+
+proof fn late_squares_agree(layers: [Layer], kind: Kind, survey: Size, end: Size) {
+  claim every row: Row {
+    every colonies: [Colony] {
+      if is_exact(row, kind, layers, survey, end)
+          and history.tells_late(colonies, layers, end, kind, survey, true)
+          and history.tells_late(colonies, layers, end, kind, survey, false) {
+        is_told(row, colonies, kind, survey)
+      }
+    }
+  }
+}
+
+// For each type and survey, the `while hidden` figures in the histories add up to the late gains
+// and losses here.
+pub proof fn histories_add_up(site: Site, survey: Size, kind: Kind) {
+  require survey < site.layers.size, site.layers[survey].squares.size == site.frame.area()
+  claim if pages(site) returns counted and history.follow(site) returns colonies {
+    is_told(row_of(counted[survey].rows, kind), colonies, kind, survey)
+  }
+
+  late_squares_agree(site.layers, kind, survey, site.frame.area())
+}
+
 spec fn one_if(holds: Bool) -> Int {
   if holds { 1 } else { 0 }
 }
