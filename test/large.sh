@@ -59,3 +59,18 @@ draw 1000 0 '?' > buried
 expect_count 2 '^ +4 +1000998 +250000 +25.0 +0 +0 +0 +0 +0 +750000$'
 expect_count 2 '^ +4 +250000 +0 +0 +0 +249999 +0 +0$'
 expect_count 1 '^  all +250000 +250000 +0 +0$'
+
+# The full report tells of the same 750,000 squares.
+"$PROGRAM" specks solid buried specks solid > out
+expect_count 1 '  lost 750000 while hidden; split off A250001, '
+
+# A million squares shrink to one under silt, and that one lives.
+draw 1000 'r + c == 0' > last
+"$PROGRAM" --growth solid buried last > out
+expect_count 1 '  lost 999999 while hidden$'
+expect_count 1 '^  overall: shrank by 999999 \(99%\)$'
+
+# A wider map comes later, and the splits along the old edge stay sure.
+draw 1002 0 > wider
+"$PROGRAM" solid specks wider > out
+expect_count 249999 '  split from A1$'
