@@ -44,7 +44,7 @@ surveys. A colony's history looks like this:
            3     5       2     0       0         3  grew by 2; gained 1 while hidden
 
 - The numbers count squares. `size` is what was seen, `hidden` became unreadable, and `revealed` was
-  unreadable before. Only `gained` and `lost` are growth and loss.
+  unreadable before. Of these, only `gained` and `lost` are growth and loss.
 - `gained 2 while hidden` and `lost 3 while hidden` tell of changes that silt kept out of those
   numbers, in the survey where they come to light. They're the squares that [the summary](#the-summary)
   counts as `late-gain` and `late-loss`. So `AAAA`, `????`, `A...` ends with `lost 3 while hidden`.
@@ -81,7 +81,7 @@ still seen by 99% at most. It says `not known` if:
 - it's still seen, and a square that was unreadable in the survey where it began showed this colony
   when it was next read, as in `AA??`, `AAAA`.
 
-Silt in the surveys between does no harm, so `AAAA`, `????`, `A...` shrank by 3.
+Silt may come and go in between, so `AAAA`, `????`, `A...` shrank by 3.
 
 With `--summary`, `--growth` changes nothing.
 
@@ -183,19 +183,23 @@ A colony's *ground* is the squares that it holds, seen or hidden.
   true counts, and the right status: new, first seen (as a recruit or not), split from another, seen
   again, out of sight, merged or disappeared. So a colony hasn't disappeared while any of its ground is
   unreadable. No two colonies have the same letter and number.
+- Proved: each row has true counts of what was gained and lost while hidden. For each type and survey,
+  they add up to the late gains and losses that are counted for the summary.
 - Proved, in [src/history_silt.stet](src/history_silt.stet): on a reef that doesn't change, a colony
   that has once been seen whole keeps its name, and never splits or merges afterwards, whatever silt
   hides.
 - Partly proved: in a split or a merge, the name goes with the largest overlap. Counting the overlaps
   and choosing among them are proved. That the histories use that choice is only tested.
 - Only tested: which of several overlapping colonies gets a hidden square that no path leads to,
-  when a split or a merge says `may have`, the order in which colonies are numbered, and that a
-  row lists its splits and merges in order and only once.
+  when a split or a merge says `may have`, that later maps never change a row, the order in which
+  colonies are numbered, and that a row lists its splits and merges in order and only once.
 
 **Overall growth**
-- Proved: it's `not known` in just [the cases listed](#overall-growth), judged on true counts of gains
-  and losses. Otherwise it has the right direction, difference and percentage for the sizes that were
-  seen.
+- Proved: it's `not known` in just [the cases listed](#overall-growth), judged on true counts of the
+  squares that silt hid. Otherwise it has the right direction, difference and percentage for the sizes
+  that were seen.
+- Proved: a colony that's still seen has never shrunk by 100%. Any difference that's given for it is
+  the squares gained less those lost after its first survey, including those `while hidden`.
 - Proved: on a reef that doesn't change, no colony grows or shrinks overall, whatever silt hides.
 - Only tested: that `--growth` adds one line to each history, and changes nothing else.
 
