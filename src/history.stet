@@ -414,8 +414,12 @@ pub fn follow(site: Site) -> List<Colony> {
   for index, layer in site.layers {
     // The stages so far are a true run, which ends with the tracker.
     invariant is_true_run(run.stages, site.layers[..index], site.frame.width, unseen)
-    invariant keeps_true_silt(run.stages, site.layers, unseen, index)
     invariant identical(run.stages[index], tracker)
+
+    // Each step has counted what silt hid.
+    invariant keeps_true_silt(run.stages, site.layers, unseen, index)
+
+    // Each stage remembers what the surveys before it last read.
     invariant every count, stage in run.stages { holds_last_readings(stage, site.layers, count) }
 
     before = if index == 0 { unseen[..] } else { site.layers[index - 1].squares[..] }

@@ -1,4 +1,5 @@
-// Proves from history_rules.stet that the numbers in the histories add up.
+// Proves from history_rules.stet that the numbers in the histories add up: first down each colony's
+// rows, and then across the colonies of one survey.
 part of history
 
 pub spec fn net_change(entry: Entry) -> Int {
@@ -109,7 +110,6 @@ proof fn whole_run_adds_up(
   if survey > 0 { whole_run_adds_up(stages, layers, width, unseen, survey) }
   whole_run_keeps_the_rules(stages, layers, width, unseen, survey)
   unread_squares_have_no_reading(stages[survey], layers, survey)
-  prove remembers(stages[survey], before)
   prove every index, colony in stages[count].colonies { adds_up_to(colony, index, now) } by {
     entry_adds_up(
       stages[survey],
@@ -252,8 +252,6 @@ proof fn old_figures_stay(
 
   prove next.colonies[..was.colonies.size].sum(colony => late_figure(colony, kind, survey, is_gain))
     == was.colonies.sum(colony => late_figure(colony, kind, survey, is_gain))
-  prove next.colonies[was.colonies.size..].sum(colony => late_figure(colony, kind, survey, is_gain))
-    == 0
 }
 
 proof fn whole_run_tells_late(
@@ -298,7 +296,6 @@ proof fn whole_run_tells_late(
       is_gain,
     )
   } else {
-    whole_run_keeps_the_rules(stages, layers, width, unseen, count)
     colony_at = if is_gain { next.colony_at } else { was.colony_at }
     prove every index, colony in next.colonies {
       late_figure(colony, kind, survey, is_gain) == range_list(0, colony_at.size).count(at => {
