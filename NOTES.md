@@ -1,7 +1,9 @@
 # Notes
 
 ## Open questions about the spec
-None.
+- Does rule 15 cover the spaces in a row? A history's columns are as wide as their widest number, so a
+  later size of 10,000 or more moves an earlier row's numbers and words to the right. It's taken to
+  cover only the numbers and words, since fixed widths would change how large colonies are printed.
 
 ## Rules that must always hold
 1. An unreadable square never counts as growth or loss.
@@ -25,7 +27,8 @@ None.
 12. Rule 1 holds for the `overall` line. It says `not known` for a colony that's out of sight. So it
     does for one that's still seen, if some of its ground is unreadable in the last survey, or if a
     square that was unreadable in the survey where it began showed it when next read. Any difference
-    that it gives for one that's still seen is the squares gained less those lost since it began.
+    that it gives for one that's still seen is the squares gained less those lost after its first
+    survey.
 13. With `--growth`, the full report differs only by one `overall` line for each colony, and the
     summary doesn't differ.
 14. For each type and survey, the `while hidden` figures in the histories add up to the summary's
@@ -57,8 +60,6 @@ None.
   one. A part's hidden squares count as its own only if none of that part was seen. Either way, only
   squares inside the smallest rectangle around the maps up to and including the row's own survey can
   join them.
-- A history's columns are as wide as their widest number. So a later size of 10,000 or more can move an
-  earlier row's numbers and words to the right, though they stay the same.
 - A refusal of the second map names the first. From the third on, it says `the maps before it`.
 - Ground above or left of the first map has rows and columns of 0 and below.
 - A map of changes covers the smallest rectangle that holds all the maps, and shows the later
