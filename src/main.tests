@@ -1,7 +1,7 @@
 // These tests run the real main on a simulated machine.
 import server/scenarios { CommandResult, run_command, start_command, write_file }
 import ./dives
-import ./wording
+import ./wording { legend }
 
 fn with_tool(scene: fn()) {
   scenarios.run(main, autostart: false, files: [("may", "1AA.\n.A?.\n...2\n")], scene)
@@ -16,8 +16,7 @@ test "reports on two surveys" with scenarios {
           1  may
           2  june  turned 180 degrees clockwise to fit
 
-        In the maps, + is gained, - is lost, * changed from one type to another, and ? wasn't visible in
-        both surveys. Letters and sand (.) are unchanged, and digits are pins.
+        {legend}
 
         Cover from survey 1 to survey 2, in the 9 squares visible in both
           1  1A-.
@@ -133,23 +132,19 @@ test "the example in README.md" with scenarios {
 }
 
 // Runs the tool on maps that have / between their rows, in files named s1.txt, s2.txt and so on.
-fn run_on(maps: [Str], options: Str = "") -> CommandResult {
+fn run_on(options: Str, maps: [Str]) -> CommandResult {
   names: List<Text> = List.filled_by(maps.size, index => "s{index + 1}.txt")
   for index, map in maps { write_file(names[index], "{map.replace("/", "\n")}\n") }
   run_command("{options} {names.join(" ")}")
 }
 
-fn expect_report(maps: [Str], stdout: Str) {
-  with_tool(() => { expect run_on(maps) == CommandResult { stdout } })
+// Expects the tool to succeed on those maps, and to print just this.
+fn expect_output(options: Str, maps: [Str], stdout: Str) {
+  with_tool(() => { expect run_on(options, maps) == CommandResult { stdout } })
 }
 
-const legend = """
-  In the maps, + is gained, - is lost, * changed from one type to another, and ? wasn't visible in
-  both surveys. Letters and sand (.) are unchanged, and digits are pins.
-  """
-
 test "silt alone doesn't break up a colony or rename it" with scenarios {
-  expect_report(["12AAAAAAAA", "12AA?A????", "12AAAAAAAA"], """
+  expect_output("", ["12AAAAAAAA", "12AA?A????", "12AAAAAAAA"], """
     Surveys
       1  s1.txt
       2  s2.txt
@@ -181,7 +176,7 @@ test "silt alone doesn't break up a colony or rename it" with scenarios {
 }
 
 test "a split under silt is told once the gap is seen" with scenarios {
-  expect_report(["12AAA", "12A?A", "12A.A"], """
+  expect_output("", ["12AAA", "12A?A", "12A.A"], """
     Surveys
       1  s1.txt
       2  s2.txt
@@ -217,7 +212,7 @@ test "a split under silt is told once the gap is seen" with scenarios {
 }
 
 test "patches that are joined under silt split off as one part" with scenarios {
-  expect_report(["12AAAAAAAAA", "12AA?AA.AAA"], """
+  expect_output("", ["12AAAAAAAAA", "12AA?AA.AAA"], """
     Surveys
       1  s1.txt
       2  s2.txt
@@ -244,7 +239,7 @@ test "patches that are joined under silt split off as one part" with scenarios {
 }
 
 test "joins chain through the ground of different colonies" with scenarios {
-  expect_report(["12AAAA.AAA", "12A?AAAA?A"], """
+  expect_output("", ["12AAAA.AAA", "12A?AAAA?A"], """
     Surveys
       1  s1.txt
       2  s2.txt
@@ -272,7 +267,7 @@ test "joins chain through the ground of different colonies" with scenarios {
 }
 
 test "unreadable squares that a colony didn't hold join nothing" with scenarios {
-  expect_report(["12AAA..BBB./...........", "12A.A.B???B/..???......"], """
+  expect_output("", ["12AAA..BBB./...........", "12A.A.B???B/..???......"], """
     Surveys
       1  s1.txt
       2  s2.txt
@@ -314,7 +309,7 @@ test "unreadable squares that a colony didn't hold join nothing" with scenarios 
 }
 
 test "a pin that silt hid in the survey before still places a map" with scenarios {
-  expect_report(["1...2/.AA../3...4", "1...2/.AA../?...?", "4...3/.AAA./?...?"], """
+  expect_output("", ["1...2/.AA../3...4", "1...2/.AA../?...?", "4...3/.AAA./?...?"], """
     Surveys
       1  s1.txt
       2  s2.txt
@@ -359,7 +354,7 @@ test "pins that silt hid in the survey before still catch a map that's wrong" wi
     ("1...2/.AA../?...4", "1...2/.AA../..3.4", stray_pin_3),
   )
   with_tool(() => {
-    expect run_on(["1...2/.AA../3...4", second, third]) == CommandResult {
+    expect run_on("", ["1...2/.AA../3...4", second, third]) == CommandResult {
       exit_code: 1,
       stderr: "coralmap: can't align s3.txt with the maps before it: {reason}\n",
     }
@@ -368,19 +363,15 @@ test "pins that silt hid in the survey before still catch a map that's wrong" wi
 
 test "a skipped row isn't just blamed on a pin" with scenarios {
   with_tool(() => {
-    expect run_on(["1..2/..../AA../..../3...", "1..2/AA../..../3..."]) == CommandResult {
+    expect run_on("", ["1..2/..../AA../..../3...", "1..2/AA../..../3..."]) == CommandResult {
       exit_code: 1,
       stderr: "coralmap: can't align s2.txt with s1.txt: {stray_pin_3}\n",
     }
   })
 }
 
-fn expect_summary(maps: [Str], stdout: Str) {
-  with_tool(() => { expect run_on(maps, "--summary") == CommandResult { stdout } })
-}
-
 test "the summary counts a loss under silt" with scenarios {
-  expect_summary(["12AAAA", "12????", "12A..."], """
+  expect_output("--summary", ["12AAAA", "12????", "12A..."], """
     Surveys
       1  s1.txt
       2  s2.txt
@@ -419,59 +410,63 @@ test "the summary counts a loss under silt" with scenarios {
 }
 
 test "the summary has tables for each type, whichever way a diver faced" with scenarios {
-  expect_summary(["1AA.b2/.AA.b./....??", "..1/A?A/.?A/.../b../b.2", "1A...2/.bAA../.A..b."], """
-    Surveys
-      1  s1.txt
-      2  s2.txt  turned 270 degrees clockwise to fit
-      3  s3.txt
+  expect_output(
+    "--summary",
+    ["1AA.b2/.AA.b./....??", "..1/A?A/.?A/.../b../b.2", "1A...2/.bAA../.A..b."],
+    """
+      Surveys
+        1  s1.txt
+        2  s2.txt  turned 270 degrees clockwise to fit
+        3  s3.txt
 
-    Cover of A
-      survey  readable  seen  percent  unseen  found  gained  lost  late-gain  late-loss
-           1        14     4     28.6       0      4       0     0          0          0
-           2        14     3     21.4       2      0       1     0          0          0
-           3        16     4     25.0       0      0       1     1          0          1
+      Cover of A
+        survey  readable  seen  percent  unseen  found  gained  lost  late-gain  late-loss
+             1        14     4     28.6       0      4       0     0          0          0
+             2        14     3     21.4       2      0       1     0          0          0
+             3        16     4     25.0       0      0       1     1          0          1
 
-    Colonies of A
-      survey  seen  unseen  found  recruited  split  merged  died
-           1     1       0      1          0      0       0     0
-           2     2       0      0          1      0       0     0
-           3     3       0      0          0      1       0     0
+      Colonies of A
+        survey  seen  unseen  found  recruited  split  merged  died
+             1     1       0      1          0      0       0     0
+             2     2       0      0          1      0       0     0
+             3     3       0      0          0      1       0     0
 
-    Cover of b
-      survey  readable  seen  percent  unseen  found  gained  lost  late-gain  late-loss
-           1        14     2     14.3       0      2       0     0          0          0
-           2        14     2     14.3       0      2       0     2          0          0
-           3        16     2     12.5       0      0       0     1          1          0
+      Cover of b
+        survey  readable  seen  percent  unseen  found  gained  lost  late-gain  late-loss
+             1        14     2     14.3       0      2       0     0          0          0
+             2        14     2     14.3       0      2       0     2          0          0
+             3        16     2     12.5       0      0       0     1          1          0
 
-    Colonies of b
-      survey  seen  unseen  found  recruited  split  merged  died
-           1     1       0      1          0      0       0     0
-           2     1       0      1          0      0       0     1
-           3     2       0      0          1      0       0     0
+      Colonies of b
+        survey  seen  unseen  found  recruited  split  merged  died
+             1     1       0      1          0      0       0     0
+             2     1       0      1          0      0       0     1
+             3     2       0      0          1      0       0     0
 
-    Cover of all types
-      survey  readable  seen  percent  unseen  found  gained  lost  late-gain  late-loss
-           1        14     6     42.9       0      6       0     0          0          0
-           2        14     5     35.7       2      2       1     2          0          0
-           3        16     6     37.5       0      0       1     2          1          1
+      Cover of all types
+        survey  readable  seen  percent  unseen  found  gained  lost  late-gain  late-loss
+             1        14     6     42.9       0      6       0     0          0          0
+             2        14     5     35.7       2      2       1     2          0          0
+             3        16     6     37.5       0      0       1     2          1          1
 
-    Colonies of all types
-      survey  seen  unseen  found  recruited  split  merged  died
-           1     2       0      2          0      0       0     0
-           2     3       0      1          1      0       0     1
-           3     5       0      0          1      1       0     0
+      Colonies of all types
+        survey  seen  unseen  found  recruited  split  merged  died
+             1     2       0      2          0      0       0     0
+             2     3       0      1          1      0       0     1
+             3     5       0      0          1      1       0     0
 
-    Fate of the colonies of survey 1
-      type  colonies  survived  unknown  died
-      A            1         1        0     0
-      b            1         0        0     1
-      all          2         1        0     1
+      Fate of the colonies of survey 1
+        type  colonies  survived  unknown  died
+        A            1         1        0     0
+        b            1         0        0     1
+        all          2         1        0     1
 
-    """)
+      """,
+  )
 }
 
 test "a colony that settled under silt is a recruit" with scenarios {
-  expect_summary(["12...?..?", "12.????.?", "12A.A.AAA"], """
+  expect_output("--summary", ["12...?..?", "12.????.?", "12A.A.AAA"], """
     Surveys
       1  s1.txt
       2  s2.txt
@@ -510,7 +505,7 @@ test "a colony that settled under silt is a recruit" with scenarios {
 }
 
 test "a colony survives through a split and a merge" with scenarios {
-  expect_summary(["12AAAA.A", "12AA.A.A", "12AA.AAA", "12...AAA"], """
+  expect_output("--summary", ["12AAAA.A", "12AA.A.A", "12AA.AAA", "12...AAA"], """
     Surveys
       1  s1.txt
       2  s2.txt
@@ -554,7 +549,7 @@ test "a colony survives through a split and a merge" with scenarios {
 }
 
 test "the summary tells the three fates apart" with scenarios {
-  expect_summary(["12AAA.A.BB.C", "12AAAAA.B?.?", "12A...?..?.."], """
+  expect_output("--summary", ["12AAA.A.BB.C", "12AAAAA.B?.?", "12A...?..?.."], """
     Surveys
       1  s1.txt
       2  s2.txt
@@ -619,7 +614,7 @@ test "the summary tells the three fates apart" with scenarios {
 }
 
 test "a line takes one step in each survey" with scenarios {
-  expect_summary(["12AAAAAA.A", "12A.AAAAAA", "12A......."], """
+  expect_output("--summary", ["12AAAAAA.A", "12A.AAAAAA", "12A......."], """
     Surveys
       1  s1.txt
       2  s2.txt
@@ -658,7 +653,7 @@ test "a line takes one step in each survey" with scenarios {
 }
 
 test "one map has a summary, and half a tenth of a percent rounds up" with scenarios {
-  expect_summary(["1A......./2........"], """
+  expect_output("--summary", ["1A......./2........"], """
     Surveys
       1  s1.txt
 
@@ -687,7 +682,7 @@ test "one map has a summary, and half a tenth of a percent rounds up" with scena
 }
 
 test "a summary with no coral still has its totals" with scenarios {
-  expect_summary(["12..", "12.?"], """
+  expect_output("--summary", ["12..", "12.?"], """
     Surveys
       1  s1.txt
       2  s2.txt
@@ -721,18 +716,14 @@ test "a refusal is the same with --summary" with scenarios {
 
 test "--growth ends a history with its overall line, in plain digits" with scenarios {
   with_tool(() => {
-    outcome = run_on(["12A{".".repeat(1200)}", "12A{"A".repeat(1200)}"], "--growth")
+    outcome = run_on("--growth", ["12A{".".repeat(1200)}", "12A{"A".repeat(1200)}"])
     expect outcome.stdout.ends_with("  grew by 1200\n  overall: grew by 1200 (120000%)\n")
     expect run_command("--help").stdout.contains("--growth")
   })
 }
 
-fn expect_growth(maps: [Str], stdout: Str) {
-  with_tool(() => { expect run_on(maps, "--growth") == CommandResult { stdout } })
-}
-
 test "overall growth compares the last size with the first" with scenarios {
-  expect_growth(["12AA...", "12AAA..", "12AAAAA"], """
+  expect_output("--growth", ["12AA...", "12AAA..", "12AAAAA"], """
     Surveys
       1  s1.txt
       2  s2.txt
@@ -765,7 +756,7 @@ test "overall growth compares the last size with the first" with scenarios {
 }
 
 test "overall growth is rounded to a whole percent, halves up" with scenarios {
-  expect_growth(["12AAAAAAAA./..BBB.CCC..", "12AAAAAAA../..BBBBC...."], """
+  expect_output("--growth", ["12AAAAAAAA./..BBB.CCC..", "12AAAAAAA../..BBBBC...."], """
     Surveys
       1  s1.txt
       2  s2.txt
@@ -804,7 +795,7 @@ test "overall growth is rounded to a whole percent, halves up" with scenarios {
 }
 
 test "a colony that ends at its first size has no change overall" with scenarios {
-  expect_growth(["12AA...B", "12AAAA.B", "12..AA.B"], """
+  expect_output("--growth", ["12AA...B", "12AAAA.B", "12..AA.B"], """
     Surveys
       1  s1.txt
       2  s2.txt
@@ -846,7 +837,7 @@ test "a colony that ends at its first size has no change overall" with scenarios
 }
 
 test "overall growth runs from a colony's own first survey to its last" with scenarios {
-  expect_growth(["12AAA....", "12AAAA.B.", "12.....BB", "12A....BB"], """
+  expect_output("--growth", ["12AAA....", "12AAAA.B.", "12.....BB", "12A....BB"], """
     Surveys
       1  s1.txt
       2  s2.txt
@@ -902,7 +893,7 @@ test "overall growth runs from a colony's own first survey to its last" with sce
 }
 
 test "overall growth isn't known after a split or a merge" with scenarios {
-  expect_growth(["12AAAA.BB.B.C.", "12AA.A.BBBB.C.", "12AA.AABBBB.CC"], """
+  expect_output("--growth", ["12AAAA.BB.B.C.", "12AA.A.BBBB.C.", "12AA.AABBBB.CC"], """
     Surveys
       1  s1.txt
       2  s2.txt
@@ -965,7 +956,7 @@ test "overall growth isn't known after a split or a merge" with scenarios {
 }
 
 test "overall growth is measured whichever way a diver faced" with scenarios {
-  expect_growth(["1..2/.A../....", "..1/AA./AA./..2"], """
+  expect_output("--growth", ["1..2/.A../....", "..1/AA./AA./..2"], """
     Surveys
       1  s1.txt
       2  s2.txt  turned 270 degrees clockwise to fit
@@ -991,7 +982,7 @@ test "overall growth is measured whichever way a diver faced" with scenarios {
 }
 
 test "one map gives no overall growth" with scenarios {
-  expect_growth(["AA.B"], """
+  expect_output("--growth", ["AA.B"], """
     Surveys
       1  s1.txt
 
@@ -1009,7 +1000,7 @@ test "one map gives no overall growth" with scenarios {
 }
 
 test "--growth changes nothing in a summary" with scenarios {
-  stdout = """
+  expect_output("--summary --growth", ["12AA.", "12AAA"], """
     Surveys
       1  s1.txt
       2  s2.txt
@@ -1039,14 +1030,11 @@ test "--growth changes nothing in a summary" with scenarios {
       A            1         1        0     0
       all          1         1        0     0
 
-    """
-  with_tool(() => {
-    expect run_on(["12AA.", "12AAA"], "--summary --growth") == CommandResult { stdout }
-  })
+    """)
 }
 
 test "a history tells of a loss under silt" with scenarios {
-  expect_report(["12AAAA", "12????", "12A..."], """
+  expect_output("", ["12AAAA", "12????", "12A..."], """
     Surveys
       1  s1.txt
       2  s2.txt
@@ -1078,7 +1066,7 @@ test "a history tells of a loss under silt" with scenarios {
 }
 
 test "first and last rows tell of changes under silt too" with scenarios {
-  expect_report(["12.AA..BB.CC..", "12?A?..??.????", "12AA.A.C..?.DD"], """
+  expect_output("", ["12.AA..BB.CC..", "12?A?..??.????", "12AA.A.C..?.DD"], """
     Surveys
       1  s1.txt
       2  s2.txt
@@ -1138,7 +1126,7 @@ test "first and last rows tell of changes under silt too" with scenarios {
 }
 
 test "changes under silt come before a merge" with scenarios {
-  expect_report(["12AAA.AA.", "12AAA?A?.", "12AAAAA.."], """
+  expect_output("", ["12AAA.AA.", "12AAA?A?.", "12AAAAA.."], """
     Surveys
       1  s1.txt
       2  s2.txt
@@ -1176,67 +1164,71 @@ test "changes under silt come before a merge" with scenarios {
 }
 
 test "overall growth isn't known if silt hid part of a colony at either end" with scenarios {
-  expect_growth(["12.A???.BB?.CCCC.D?", "12.AAAA.BBB.????.DD", "12AA???.?B..C......"], """
-    Surveys
-      1  s1.txt
-      2  s2.txt
-      3  s3.txt
+  expect_output(
+    "--growth",
+    ["12.A???.BB?.CCCC.D?", "12.AAAA.BBB.????.DD", "12AA???.?B..C......"],
+    """
+      Surveys
+        1  s1.txt
+        2  s2.txt
+        3  s3.txt
 
-    {legend}
+      {legend}
 
-    Cover from survey 1 to survey 2, in the 8 squares visible in both
-      1  12.A???.BB?.????.D?
+      Cover from survey 1 to survey 2, in the 8 squares visible in both
+        1  12.A???.BB?.????.D?
 
-      type  old  gained  lost  new
-      A       1       0     0    1
-      B       2       0     0    2
-      C       0       0     0    0
-      D       1       0     0    1
-      all     4       0     0    4
+        type  old  gained  lost  new
+        A       1       0     0    1
+        B       2       0     0    2
+        C       0       0     0    0
+        D       1       0     0    1
+        all     4       0     0    4
 
-    Cover from survey 2 to survey 3, in the 9 squares visible in both
-      1  12+A???.?B-.????.--
+      Cover from survey 2 to survey 3, in the 9 squares visible in both
+        1  12+A???.?B-.????.--
 
-      type  old  gained  lost  new
-      A       1       1     0    2
-      B       2       0     1    1
-      C       0       0     0    0
-      D       2       0     2    0
-      all     5       1     3    3
+        type  old  gained  lost  new
+        A       1       1     0    2
+        B       2       0     1    1
+        C       0       0     0    0
+        D       2       0     2    0
+        all     5       1     3    3
 
-    Colony A1, found at row 1, column 4
-      survey  size  gained  lost  hidden  revealed
-           1     1       0     0       0         1  first seen
-           2     4       0     0       0         3  no change seen
-           3     2       1     0       3         0  grew by 1
-      overall: not known
+      Colony A1, found at row 1, column 4
+        survey  size  gained  lost  hidden  revealed
+             1     1       0     0       0         1  first seen
+             2     4       0     0       0         3  no change seen
+             3     2       1     0       3         0  grew by 1
+        overall: not known
 
-    Colony B1, found at row 1, column 9
-      survey  size  gained  lost  hidden  revealed
-           1     2       0     0       0         2  first seen
-           2     3       0     0       0         1  no change seen
-           3     1       0     1       1         0  shrank by 1
-      overall: not known
+      Colony B1, found at row 1, column 9
+        survey  size  gained  lost  hidden  revealed
+             1     2       0     0       0         2  first seen
+             2     3       0     0       0         1  no change seen
+             3     1       0     1       1         0  shrank by 1
+        overall: not known
 
-    Colony C1, found at row 1, column 13
-      survey  size  gained  lost  hidden  revealed
-           1     4       0     0       0         4  first seen
-           2     0       0     0       4         0  out of sight
-           3     1       0     0       0         1  lost 3 while hidden
-      overall: shrank by 3 (75%)
+      Colony C1, found at row 1, column 13
+        survey  size  gained  lost  hidden  revealed
+             1     4       0     0       0         4  first seen
+             2     0       0     0       4         0  out of sight
+             3     1       0     0       0         1  lost 3 while hidden
+        overall: shrank by 3 (75%)
 
-    Colony D1, found at row 1, column 18
-      survey  size  gained  lost  hidden  revealed
-           1     1       0     0       0         1  first seen
-           2     2       0     0       0         1  no change seen
-           3     0       0     2       0         0  disappeared
-      overall: shrank by 1 (100%)
+      Colony D1, found at row 1, column 18
+        survey  size  gained  lost  hidden  revealed
+             1     1       0     0       0         1  first seen
+             2     2       0     0       0         1  no change seen
+             3     0       0     2       0         0  disappeared
+        overall: shrank by 1 (100%)
 
-    """)
+      """,
+  )
 }
 
 test "a later, wider map leaves a sure split or merge as it was" with scenarios {
-  expect_report(["12AAA.B.B", "12A.A.BBB", "12A.A.BBB/........."], """
+  expect_output("", ["12AAA.B.B", "12A.A.BBB", "12A.A.BBB/........."], """
     Surveys
       1  s1.txt
       2  s2.txt
@@ -1288,7 +1280,7 @@ test "a later, wider map leaves a sure split or merge as it was" with scenarios 
 }
 
 test "a row's own map can bring in ground that joins parts" with scenarios {
-  expect_report(["12AAA.B.B", "12A.A.BBB/..???...."], """
+  expect_output("", ["12AAA.B.B", "12A.A.BBB/..???...."], """
     Surveys
       1  s1.txt
       2  s2.txt
@@ -1328,7 +1320,7 @@ test "a row's own map can bring in ground that joins parts" with scenarios {
 
 test "only a colony that disappeared has shrunk by 100%" with scenarios {
   (sand, lost) = (".".repeat(199), "-".repeat(199))
-  expect_growth(["12{"A".repeat(200)}/..{"B".repeat(200)}", "12A{sand}/...{sand}"], """
+  expect_output("--growth", ["12{"A".repeat(200)}/..{"B".repeat(200)}", "12A{sand}/...{sand}"], """
     Surveys
       1  s1.txt
       2  s2.txt

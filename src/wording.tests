@@ -4,6 +4,11 @@ import ./dives { Chart, Dive, Spot, readings }
 import ./history { Colony, Entry, Tie }
 import ./model
 
+pub const legend = """
+  In the maps, + is gained, - is lost, * changed from one type to another, and ? wasn't visible in
+  both surveys. Letters and sand (.) are unchanged, and digits are pins.
+  """
+
 fn survey_lines(series: [Dive]) -> List<Text> {
   List.filled_by(series.size, index => {
     degrees = series[index].turns * 90
@@ -118,10 +123,7 @@ pub fn report_lines(series: [Dive], shows_growth: Bool) -> List<Text> {
   origin = series[0].chart.keys()[0]
   var lines: List<Text> = ["Surveys"]
   lines.append(survey_lines(series))
-  lines.append([
-    "In the maps, + is gained, - is lost, * changed from one type to another, and ? wasn't visible in",
-    "both surveys. Letters and sand (.) are unchanged, and digits are pins.",
-  ])
+  for line in legend.lines() { lines.push(line) }
   for index in 1..series.size { lines.append(comparison_lines(series, index, origin)) }
 
   charts = readings(series)
