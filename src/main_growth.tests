@@ -207,6 +207,31 @@ test "overall growth is rounded to a whole percent, halves up" with scenarios {
     """)
 }
 
+test "a change of less than half a percent is still given" with scenarios {
+  coral = "A".repeat(201)
+  expect_output("--growth", ["12{coral}.", "12{coral}A"], """
+    Surveys
+      1  s1.txt
+      2  s2.txt
+
+    {legend}
+
+    Cover from survey 1 to survey 2, in the 202 squares visible in both
+      1  12{coral}+
+
+      type  old  gained  lost  new
+      A     201       1     0  202
+      all   201       1     0  202
+
+    Colony A1, found at row 1, column 3
+      survey  size  gained  lost  hidden  revealed
+           1   201       0     0       0       201  first seen
+           2   202       1     0       0         0  grew by 1
+      overall: grew by 1 (0%)
+
+    """)
+}
+
 test "only a colony that disappeared has shrunk by 100%" with scenarios {
   (sand, lost) = (".".repeat(199), "-".repeat(199))
   expect_output("--growth", ["12{"A".repeat(200)}/..{"B".repeat(200)}", "12A{sand}/...{sand}"], """
@@ -321,6 +346,36 @@ test "overall growth isn't known after a split or a merge" with scenarios {
     """)
 }
 
+test "overall growth isn't known after a part passes between colonies" with scenarios {
+  expect_output("--growth", ["12AAAA.AA", "12AA.AAAA"], """
+    Surveys
+      1  s1.txt
+      2  s2.txt
+
+    {legend}
+
+    Cover from survey 1 to survey 2, in the 7 squares visible in both
+      1  12AA-A+AA
+
+      type  old  gained  lost  new
+      A       6       1     1    6
+      all     6       1     1    6
+
+    Colony A1, found at row 1, column 3
+      survey  size  gained  lost  hidden  revealed
+           1     4       0     0       0         4  first seen
+           2     2       0     1       0         0  shrank by 1; passed a part to A2
+      overall: not known
+
+    Colony A2, found at row 1, column 8
+      survey  size  gained  lost  hidden  revealed
+           1     2       0     0       0         2  first seen
+           2     4       1     0       0         0  grew by 1; joined a part of A1
+      overall: not known
+
+    """)
+}
+
 test "overall growth isn't known if silt hid part of a colony at either end" with scenarios {
   expect_output(
     "--growth",
@@ -383,4 +438,46 @@ test "overall growth isn't known if silt hid part of a colony at either end" wit
 
       """,
   )
+}
+
+test "a colony with a pin on its ground can't die, and has no overall growth" with scenarios {
+  expect_output("--growth", ["12AA.BB.", "12A3.B4.", "12.3.B4."], """
+    Surveys
+      1  s1.txt
+      2  s2.txt
+      3  s3.txt
+
+    {legend}
+
+    Cover from survey 1 to survey 2, in the 4 squares visible in both
+      1  12A3.B4.
+
+      type  old  gained  lost  new
+      A       1       0     0    1
+      B       1       0     0    1
+      all     2       0     0    2
+
+    Cover from survey 2 to survey 3, in the 4 squares visible in both
+      1  12-3.B4.
+
+      type  old  gained  lost  new
+      A       1       0     1    0
+      B       1       0     0    1
+      all     2       0     1    1
+
+    Colony A1, found at row 1, column 3
+      survey  size  gained  lost  hidden  revealed
+           1     2       0     0       0         2  first seen
+           2     1       0     0       1         0  no change seen
+           3     0       0     1       0         0  out of sight
+      overall: not known
+
+    Colony B1, found at row 1, column 6
+      survey  size  gained  lost  hidden  revealed
+           1     2       0     0       0         2  first seen
+           2     1       0     0       1         0  no change seen
+           3     1       0     0       0         0  no change seen
+      overall: not known
+
+    """)
 }

@@ -21,6 +21,15 @@ test "a bad map ends the run with 1, and prints no report" with scenarios {
   })
 }
 
+test "an uneven row is refused by its line in the file, counting comments" with scenarios {
+  with_tool(() => {
+    expect run_on("", ["12AA/....", "# June/12AA/..."]) == CommandResult {
+      exit_code: 1,
+      stderr: "coralmap: s2.txt: line 3: this row has 3 squares, but the first has 4\n",
+    }
+  })
+}
+
 test "maps that can't be aligned end the run with 1" with scenarios {
   with_tool(() => {
     write_file("june", "1AA.\n.A?.\n....\n")

@@ -47,6 +47,25 @@ test "one map needs no pins, and may have no coral" with scenarios {
   })
 }
 
+test "maps with comments, an editor's marks and no coral are still compared" with scenarios {
+  expect_output("", ["\u{feff}# May\r/\r/12.? \r", "#/12.."], """
+    Surveys
+      1  s1.txt
+      2  s2.txt
+
+    {legend}
+
+    Cover from survey 1 to survey 2, in the 1 square visible in both
+      1  12.?
+
+      type  old  gained  lost  new
+      all     0       0     0    0
+
+    No coral was seen.
+
+    """)
+}
+
 test "a pin that silt hid in the survey before still places a map" with scenarios {
   expect_output("", ["1...2/.AA../3...4", "1...2/.AA../?...?", "4...3/.AAA./?...?"], """
     Surveys
@@ -79,6 +98,51 @@ test "a pin that silt hid in the survey before still places a map" with scenario
            1     2       0     0       0         2  first seen
            2     2       0     0       0         0  no change seen
            3     3       1     0       0         0  grew by 1
+
+    """)
+}
+
+test "rows and columns above and left of the first map count down from 0" with scenarios {
+  expect_output("", ["12AA.B", "C......./.C....../..12.AAb"], """
+    Surveys
+      1  s1.txt
+      2  s2.txt
+
+    {legend}
+
+    Cover from survey 1 to survey 2, in the 4 squares visible in both
+      -1  ????????
+       0  ????????
+       1  ??12-A+*
+
+      type  old  gained  lost  new
+      A       2       1     1    2
+      B       1       0     1    0
+      C       0       0     0    0
+      b       0       1     0    1
+      all     3       2     2    3
+
+    Colony A1, found at row 1, column 3
+      survey  size  gained  lost  hidden  revealed
+           1     2       0     0       0         2  first seen
+           2     2       1     1       0         0  gained as much as it lost
+
+    Colony B1, found at row 1, column 6
+      survey  size  gained  lost  hidden  revealed
+           1     1       0     0       0         1  first seen
+           2     0       0     1       0         0  disappeared
+
+    Colony C1, found at row -1, column -1
+      survey  size  gained  lost  hidden  revealed
+           2     1       0     0       0         1  first seen
+
+    Colony C2, found at row 0, column 0
+      survey  size  gained  lost  hidden  revealed
+           2     1       0     0       0         1  first seen
+
+    Colony b1, found at row 1, column 6
+      survey  size  gained  lost  hidden  revealed
+           2     1       1     0       0         0  new
 
     """)
 }
@@ -170,6 +234,30 @@ test "a row's own map can bring in ground that joins parts" with scenarios {
       survey  size  gained  lost  hidden  revealed
            1     1       0     0       0         1  first seen
            2     0       0     0       0         0  may have merged into B1
+
+    """)
+}
+
+test "a later size widens a history's column, and changes no earlier number" with scenarios {
+  (coral, unreadable) = ("A".repeat(9999), "?".repeat(9999))
+  expect_output("", ["12A", "12A{coral}"], """
+    Surveys
+      1  s1.txt
+      2  s2.txt
+
+    {legend}
+
+    Cover from survey 1 to survey 2, in the 1 square visible in both
+      1  12A{unreadable}
+
+      type  old  gained  lost  new
+      A       1       0     0    1
+      all     1       0     0    1
+
+    Colony A1, found at row 1, column 3
+      survey   size  gained  lost  hidden  revealed
+           1      1       0     0       0         1  first seen
+           2  10000       0     0       0      9999  no change seen
 
     """)
 }

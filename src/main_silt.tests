@@ -98,6 +98,44 @@ test "patches that are joined under silt split off as one part" with scenarios {
     """)
 }
 
+test "squares that are still hidden don't count toward the overlap that keeps a name"
+    with scenarios {
+  expect_output("", ["12AAAAAAAA", "12A????.AA", "12AAAAA.AA"], """
+    Surveys
+      1  s1.txt
+      2  s2.txt
+      3  s3.txt
+
+    {legend}
+
+    Cover from survey 1 to survey 2, in the 4 squares visible in both
+      1  12A????-AA
+
+      type  old  gained  lost  new
+      A       4       0     1    3
+      all     4       0     1    3
+
+    Cover from survey 2 to survey 3, in the 4 squares visible in both
+      1  12A????.AA
+
+      type  old  gained  lost  new
+      A       3       0     0    3
+      all     3       0     0    3
+
+    Colony A1, found at row 1, column 3
+      survey  size  gained  lost  hidden  revealed
+           1     8       0     0       0         8  first seen
+           2     2       0     1       4         0  shrank by 1; split off A2
+           3     2       0     0       0         0  no change seen
+
+    Colony A2, found at row 1, column 3
+      survey  size  gained  lost  hidden  revealed
+           2     1       0     0       0         0  split from A1
+           3     5       0     0       0         4  no change seen
+
+    """)
+}
+
 test "joins chain through the ground of different colonies" with scenarios {
   expect_output("", ["12AAAA.AAA", "12A?AAAA?A"], """
     Surveys
