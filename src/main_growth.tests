@@ -1,7 +1,7 @@
 // Tests what the command prints with --growth.
 import server/scenarios { run_command }
 import ./tool { expect_output, run_on, with_tool }
-import ./wording { legend }
+import ./report_model { legend }
 
 test "--growth ends a history with its overall line, in plain digits" with scenarios {
   with_tool(() => {

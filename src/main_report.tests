@@ -2,7 +2,7 @@
 import server/scenarios { CommandResult, run_command, write_file }
 import ./dives
 import ./tool { expect_output, with_tool }
-import ./wording { legend }
+import ./report_model { legend }
 
 test "reports on two surveys" with scenarios {
   with_tool(() => {
@@ -273,6 +273,6 @@ test "every word of a random reef's report matches a plain version" (seed: u64) 
 
     lines = outcome.stdout.lines().filter(line => not line.is_empty())
     expect lines.map(line => line.words().list().join(" "))
-      == wording.report_lines(series, shows_growth: option != "")
+      == report_model.report_lines(series, shows_growth: option != "")
   })
 }

@@ -1,7 +1,7 @@
 // Tests what the full report says of colonies that silt has hidden.
 import server/scenarios
 import ./tool { expect_output }
-import ./wording { legend }
+import ./report_model { legend }
 
 test "silt alone doesn't break up a colony or rename it" with scenarios {
   expect_output("", ["12AAAAAAAA", "12AA?A????", "12AAAAAAAA"], """

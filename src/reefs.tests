@@ -3,7 +3,7 @@ import ./cover
 import ./dives { Dive, random_dives, readings, restless_dives }
 import ./growth
 import ./history { Relation, Status }
-import ./model
+import ./history_model
 import ./report
 import ./site { Site }
 import ./summary
@@ -30,12 +30,12 @@ test "the random reefs reach past the first map, and have every kind of event" {
 
 test "the histories match a plain model" (seed: u64) {
   series = random_dives(seed, 3)
-  expect history.follow(assemble(series)) == model.histories(series)
+  expect history.follow(assemble(series)) == history_model.histories(series)
 }
 
 test "the histories match it on a reef that keeps splitting and merging" (seed: u64) {
   series = restless_dives(seed)[..4]
-  expect history.follow(assemble(series)) == model.histories(series)
+  expect history.follow(assemble(series)) == history_model.histories(series)
 }
 
 test "murky water alone shows no growth, loss, split or sure merge" (seed: u64) {
@@ -57,7 +57,7 @@ test "on a reef that doesn't change, a colony that was seen whole stays as it is
   })
 
   colonies = history.follow(assemble(series))
-  for body in model.bodies_in(reef) {
+  for body in history_model.bodies_in(reef) {
     sizes = charts.map(chart => body.ground.count(spot => chart[spot] != '?'))
     seen_whole = sizes.find(body.ground.size) else continue
 
@@ -173,7 +173,7 @@ test "overall growth is known if nothing split, merged, was hidden or was reveal
 test "a living colony has an overall growth just if both of its sizes are whole" (seed: u64) {
   series = random_dives(seed, each(0, 1, 3))
   charts = readings(series)
-  record = model.record_of(series)
+  record = history_model.record_of(series)
   for index, colony in history.follow(assemble(series)) {
     entries = colony.entries
     if entries.size > 1

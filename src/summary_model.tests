@@ -1,7 +1,7 @@
 // A slow, plain version of the summary, worked out from the dives as README.md describes it. It has
 // the tables' words, with one space between them.
 import ./dives { Chart, Dive, Spot, readings }
-import ./model { Record }
+import ./history_model { Record }
 
 fn last_reading(earlier: [Chart], spot: Spot) -> u8? {
   earlier.map(chart => chart[spot]).last_where(mark => mark != '?')
@@ -130,7 +130,7 @@ fn fate_numbers(charts: [Chart], record: Record, letters: [u8]) -> Text {
 // Returns the lines after the list of surveys that aren't blank.
 pub fn table_lines(series: [Dive]) -> List<Text> {
   charts = readings(series)
-  record = model.record_of(series)
+  record = history_model.record_of(series)
   marks = Set.of(charts.flat_map(chart => chart.values()))
   letters = marks.keys().filter(mark => mark.is_letter()).sorted()
   var lines = List<Text>()

@@ -1,8 +1,9 @@
-// A plain version of the report, worked out from the dives as README.md and NOTES.md describe it.
-// It has the report's words, with one space between them. main.tests checks how they're laid out.
+// A slow, plain version of the report, worked out from the dives as README.md and NOTES.md describe
+// it. It has the report's words, with one space between them. The main_*.tests files check how
+// they're laid out.
 import ./dives { Chart, Dive, Spot, readings }
 import ./history { Colony, Entry, Tie }
-import ./model
+import ./history_model
 
 pub const legend = """
   In the maps, + is gained, - is lost, * changed from one type to another, and ? wasn't visible in
@@ -127,7 +128,7 @@ pub fn report_lines(series: [Dive], shows_growth: Bool) -> List<Text> {
   for index in 1..series.size { lines.append(comparison_lines(series, index, origin)) }
 
   charts = readings(series)
-  record = model.record_of(series)
+  record = history_model.record_of(series)
   colonies = record.colonies
   names: List<Text> = colonies.map(colony => "{Char(colony.kind)}{colony.number}")
   if colonies.is_empty() { lines.push("No coral was seen.") }
