@@ -1,6 +1,7 @@
 // Tests the full report, as the command prints it. main_silt.tests has more on unreadable squares.
 import server/scenarios { CommandResult, run_command, write_file }
 import ./dives
+import ./printed
 import ./tool { expect_output, with_tool }
 import ./report_model { legend }
 
@@ -270,9 +271,7 @@ test "every word of a random reef's report matches a plain version" (seed: u64) 
     names: List<Text> = List.filled_by(series.size, index => "map{index}")
     outcome = run_command("{option} {names.join(" ")}")
     expect outcome.exit_code == 0 and outcome.stderr == ""
-
-    lines = outcome.stdout.lines().filter(line => not line.is_empty())
-    expect lines.map(line => line.words().list().join(" "))
+    expect printed.plain_lines(outcome.stdout)
       == report_model.report_lines(series, shows_growth: option != "")
   })
 }

@@ -4,6 +4,7 @@ import ./dives { Dive, random_dives, readings, restless_dives }
 import ./growth
 import ./history { Relation, Status }
 import ./history_model
+import ./printed { number_in, while_hidden }
 import ./report
 import ./site { Site }
 import ./summary
@@ -12,6 +13,38 @@ import ./survey
 
 fn assemble(series: [Dive]) -> Site {
   site.assemble(series.map(dive => survey.parse(dive.file().utf8_lossy())))
+}
+
+// The report, after its list of surveys.
+fn report_of(series: [Dive], has_doubts: Bool = true) -> Text {
+  reef = assemble(series)
+  var colonies = history.follow(reef)
+  for edit colony in colonies {
+    for edit entry in colony.entries {
+      for edit tie in entry.ties { tie.is_in_doubt = tie.is_in_doubt and has_doubts }
+    }
+  }
+
+  printed.after_surveys(report.write(series.map(_ => "map"), reef, colonies))
+}
+
+// The summary, after its list of surveys.
+fn summary_of(series: [Dive]) -> Text {
+  reef = assemble(series)
+  printed.after_surveys(summary.write(series.map(_ => "map"), reef, history.follow(reef)))
+}
+
+// Redraws each later map unturned, with ? out to the rectangle around the first `reach(index)`
+// maps.
+fn padded(series: [Dive], reach: fn(Int) -> Int) -> List<Dive> {
+  List.filled_by(series.size, index => {
+    if index == 0 { return series[0] }
+    spots = readings(series[..reach(index)])[0].keys()
+    Dive {
+      chart: Map.of(spots, spot => (spot, series[index].chart.get(spot) else u8('?'))),
+      turns: 0,
+    }
+  })
 }
 
 test "the random reefs reach past the first map, and have every kind of event" {
@@ -100,42 +133,15 @@ test "the colonies' numbers add up, and agree with the cover" (seed: u64) {
   }
 }
 
-// The report, after its list of surveys.
-fn findings(series: [Dive], has_doubts: Bool = true) -> Text {
-  reef = assemble(series)
-  var colonies = history.follow(reef)
-  for edit colony in colonies {
-    for edit entry in colony.entries {
-      for edit tie in entry.ties { tie.is_in_doubt = tie.is_in_doubt and has_doubts }
-    }
-  }
-
-  text = report.write(series.map(_ => "map"), reef, colonies)
-  text.cut_text("\n\n").1 else panic("a report has several sections")
-}
-
-// Redraws each later map unturned, with ? out to the rectangle around the first `reach(index)`
-// maps.
-fn padded(series: [Dive], reach: fn(Int) -> Int) -> List<Dive> {
-  List.filled_by(series.size, index => {
-    if index == 0 { return series[0] }
-    spots = readings(series[..reach(index)])[0].keys()
-    Dive {
-      chart: Map.of(spots, spot => (spot, series[index].chart.get(spot) else u8('?'))),
-      turns: 0,
-    }
-  })
-}
-
 test "later divers can face any way, and leave out an unreadable edge" (seed: u64) {
   series = random_dives(seed, 3)
-  expect findings(series) == findings(padded(series, index => index + 1))
+  expect report_of(series) == report_of(padded(series, index => index + 1))
 }
 
 test "an unreadable edge that no earlier map reached changes nothing but a may have" (seed: u64) {
   series = random_dives(seed, 3)
   whole = padded(series, _ => series.size)
-  expect findings(series, has_doubts: false) == findings(whole, has_doubts: false)
+  expect report_of(series, has_doubts: false) == report_of(whole, has_doubts: false)
 }
 
 test "--growth only adds a line to the end of each history" (seed: u64) {
@@ -184,47 +190,19 @@ test "a living colony has an overall growth just if both of its sizes are whole"
   }
 }
 
-fn summary_of(series: [Dive]) -> Text {
-  reef = assemble(series)
-  summary.write(series.map(_ => "map"), reef, history.follow(reef))
-}
-
-// The words of the summary's tables, a line at a time.
-fn summary_lines(series: [Dive]) -> List<Text> {
-  tables = summary_of(series).cut_text("\n\n").1 else panic("a summary has several sections")
-  tables.lines().filter(line => not line.is_empty()).map(line => line.words().list().join(" "))
-}
-
 test "the summary matches a plain model" (seed: u64) {
   series = random_dives(seed, 3)
-  expect summary_lines(series) == summary_model.table_lines(series)
+  expect printed.plain_lines(summary_of(series)) == summary_model.table_lines(series)
 }
 
 test "the summary matches it on a reef that keeps splitting and merging" (seed: u64) {
   series = restless_dives(seed)[..4]
-  expect summary_lines(series) == summary_model.table_lines(series)
-}
-
-// Reads back the summary's tables whose titles start this way. Each row has its counts by heading.
-fn printed_tables(series: [Dive], title: Str) -> List<List<Map<Text, Int>>> {
-  sections = summary_of(series).split_text("\n\n").filter(section => section.starts_with(title))
-  expect not sections.is_empty()
-  sections.map(section => {
-    lines = section.lines().map(line => line.words().list())
-    lines[2..].map(cells => {
-      var row = Map<Text, Int>()
-      for column, cell in cells {
-        if cell.to_int() is some(number) { row[lines[1][column]] = number }
-      }
-
-      row
-    })
-  })
+  expect printed.plain_lines(summary_of(series)) == summary_model.table_lines(series)
 }
 
 test "each printed row of the summary follows from the one before" (seed: u64) {
   series = each(random_dives(seed, 3), restless_dives(seed))
-  for rows in printed_tables(series, "Cover of") {
+  for rows in printed.tables(summary_of(series), "Cover of") {
     var held = 0
     for row in rows {
       held += row["found"] + row["gained"] + row["late-gain"] - row["lost"] - row["late-loss"]
@@ -232,7 +210,7 @@ test "each printed row of the summary follows from the one before" (seed: u64) {
     }
   }
 
-  for rows in printed_tables(series, "Colonies of") {
+  for rows in printed.tables(summary_of(series), "Colonies of") {
     var living = 0
     for row in rows {
       living += row["found"] + row["recruited"] + row["split"] - row["merged"] - row["died"]
@@ -241,38 +219,11 @@ test "each printed row of the summary follows from the one before" (seed: u64) {
   }
 }
 
-// Reads back the rows of the report's histories, by type and survey.
-fn printed_rows(series: [Dive]) -> Map<(u8, Int), List<Text>> {
-  var rows = Map<(u8, Int), List<Text>>()
-  for section in findings(series).split_text("\n\n") {
-    story = section.strip_prefix("Colony ") else continue
-    for line in story.lines()[2..] {
-      rows.get_or_insert((story[0], number_in(line, 0)), []).push(line.words().list().join(" "))
-    }
-  }
-
-  rows
-}
-
-fn number_in(row: Str, column: Int) -> Int {
-  row.words().list()[column].to_int() else panic("that column has a number")
-}
-
-// Returns the N of a row's "gained N while hidden" or "lost N while hidden", or else 0.
-fn while_hidden(row: Str, verb: Str) -> Int {
-  words = row.replace(";", "")
-  for at, word in words.words().list() {
-    if word == verb and words.words().get(at + 2) == "while" { return number_in(words, at + 1) }
-  }
-
-  0
-}
-
 test "the histories tell of every gain and loss that the summary counts" (seed: u64) {
   series = each(random_dives(seed, 3), restless_dives(seed))
-  told = printed_rows(series)
+  told = printed.history_rows(report_of(series))
   for letter in Set.of(told.keys().map(key => key.0)) {
-    for counted in printed_tables(series, "Cover of {Char(letter)}\n")[0] {
+    for counted in printed.tables(summary_of(series), "Cover of {Char(letter)}\n")[0] {
       rows = told.get((letter, counted["survey"])) else []
       expect rows.sum(row => number_in(row, 2)) == counted["gained"]
       expect rows.sum(row => number_in(row, 3)) == counted["lost"]
@@ -284,24 +235,24 @@ test "the histories tell of every gain and loss that the summary counts" (seed: 
 
 test "adding later maps never changes a row of a history" (seed: u64) {
   series = random_dives(seed, 3)
-  whole = printed_rows(series)
+  whole = printed.history_rows(report_of(series))
   for count in 1..series.size {
-    expect printed_rows(series[..count])
+    expect printed.history_rows(report_of(series[..count]))
       == Map.of_pairs(whole.map((key, rows) => (key, rows)).filter(((key, _)) => key.1 <= count))
   }
 }
 
 test "the summary of a reef that doesn't change has no gain, loss, recruit or death" (seed: u64) {
   series = random_dives(seed, 0)
-  for rows in printed_tables(series, "Cover of") {
+  for rows in printed.tables(summary_of(series), "Cover of") {
     expect rows.all(row => ["gained", "lost", "late-gain", "late-loss"].all(name => row[name] == 0))
   }
 
-  for rows in printed_tables(series, "Colonies of") {
+  for rows in printed.tables(summary_of(series), "Colonies of") {
     expect rows.all(row => row["recruited"] == 0 and row["died"] == 0)
   }
 
-  expect printed_tables(series, "Fate of")[0].all(row => row["died"] == 0)
+  expect printed.tables(summary_of(series), "Fate of")[0].all(row => row["died"] == 0)
 }
 
 test "a damaged map is refused or reported on, and never crashes" (
