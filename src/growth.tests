@@ -1,10 +1,7 @@
-import ./sketch { site_of }
+import ./sketch { pinned_site }
 
-// Measures the first colony in maps of one row, to which it adds the pins.
-fn growth_of(rows: [Str]) -> Growth {
-  maps: List<Text> = rows.map(row => "12{row}")
-  overall(history.follow(site_of(maps.map(map => map[..])))[0].entries)
-}
+// Measures the first colony.
+fn growth_of(maps: [Str]) -> Growth { overall(history.follow(pinned_site(maps))[0].entries) }
 
 test "a percentage goes to the nearest whole number, halves up" {
   (squares, first_size, percent) = each((1, 8, 13), (1, 3, 33), (1, 200, 1), (1, 201, 0))

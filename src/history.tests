@@ -1,10 +1,9 @@
 import ./dives
-import ./sketch { first_patches, site_of }
+import ./sketch { first_patches, pinned_site, site_of }
 
-// Follows maps of one row, to which it adds the pins, and returns a line for each colony.
-fn stories(rows: [Str]) -> List<Text> {
-  maps: List<Text> = rows.map(row => "{row}.12")
-  colonies = follow(site_of(maps.map(map => map[..])))
+// Returns a line for each colony.
+fn stories(maps: [Str]) -> List<Text> {
+  colonies = follow(pinned_site(maps))
   colonies.map(colony => {
     steps = colony.entries.map(entry => {
       ties = entry.ties.map(tie => {
@@ -29,25 +28,25 @@ test "a colony that's overgrown by another type isn't linked to it" {
 
 test "gains and losses are counted whether or not silt hid them" {
   (maps, nets) = each(
-    (["12AA..", "12.AAA", "12.AB."], [0, 1, -2]),
-    (["12AAAA", "12????", "12A..."], [0, 0, -3]),
-    (["12AAAA", "12????", "12A???"], [0, 0, 0]),
-    (["12A...", "12A???", "12AAA."], [0, 0, 2]),
-    (["12A???", "12A???", "12AAA."], [0, 0, 0]),
+    (["AA..", ".AAA", ".AB."], [0, 1, -2]),
+    (["AAAA", "????", "A..."], [0, 0, -3]),
+    (["AAAA", "????", "A???"], [0, 0, 0]),
+    (["A...", "A???", "AAA."], [0, 0, 2]),
+    (["A???", "A???", "AAA."], [0, 0, 0]),
   )
-  expect follow(site_of(maps))[0].entries.map(entry => {
+  expect follow(pinned_site(maps))[0].entries.map(entry => {
     entry.tally.gained + entry.silt.late_gain - entry.tally.lost - entry.silt.late_loss
   }) == nets
 }
 
 test "a square is uncovered if it hasn't been read since the colony began" {
   (maps, last) = each(
-    (["12A???", "12A???", "12AAA."], Silt { uncovered: 2 }),
-    (["12A.?", "12A??", "12AA?"], Silt { late_gain: 1 }),
-    (["12...", "12A??", "12AAA"], Silt { late_gain: 2, uncovered: 2 }),
-    (["12AAA", "12A??", "12A.?"], Silt { late_loss: 1, unseen: 1 }),
+    (["A???", "A???", "AAA."], Silt { uncovered: 2 }),
+    (["A.?", "A??", "AA?"], Silt { late_gain: 1 }),
+    (["...", "A??", "AAA"], Silt { late_gain: 2, uncovered: 2 }),
+    (["AAA", "A??", "A.?"], Silt { late_loss: 1, unseen: 1 }),
   )
-  expect follow(site_of(maps))[0].entries.last()?.silt == last
+  expect follow(pinned_site(maps))[0].entries.last()?.silt == last
 }
 
 test "colonies split and merge" {
@@ -129,7 +128,7 @@ test "a path stays on the ground of one colony, and crosses no other type" {
 }
 
 test "a split or a merge is in doubt across unreadable squares that weren't the colony's" {
-  expect stories(["AAAA.../....", "A.AA.../???.", "AAAA.../...."]) == [
+  expect stories(["AAAA/....", "A.AA/???.", "AAAA/...."]) == [
     "A1: first_seen, present split_off A2?, present took_in A2?",
     "A2: broke_away split_from A1?, absorbed merged_into A1?",
   ]

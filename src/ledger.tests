@@ -1,9 +1,8 @@
-import ./sketch { site_of }
+import ./sketch { pinned_site }
 
-// Returns one type's rows for maps of one row, to which it adds the pins.
-fn rows_of(kind: Kind, lines: [Str]) -> List<Row> {
-  maps: List<Text> = lines.map(line => "12{line}")
-  pages(site_of(maps.map(map => map[..]))).map(page => page.total([kind]))
+// Returns one type's rows.
+fn rows_of(kind: Kind, maps: [Str]) -> List<Row> {
+  pages(pinned_site(maps)).map(page => page.total([kind]))
 }
 
 test "a change under silt is counted once, when the square is next read" {
@@ -17,9 +16,9 @@ test "a change under silt is counted once, when the square is next read" {
 }
 
 test "a change of type is a loss for one and a gain for the other" {
-  lines: List<Str> = ["AA", "A?", "BB"]
-  expect rows_of('A', lines)[2] == Row { lost: 1, late_loss: 1 }
-  expect rows_of('B', lines) == [Row {}, Row {}, Row { seen: 2, gained: 1, late_gain: 1 }]
+  maps: List<Str> = ["AA", "A?", "BB"]
+  expect rows_of('A', maps)[2] == Row { lost: 1, late_loss: 1 }
+  expect rows_of('B', maps) == [Row {}, Row {}, Row { seen: 2, gained: 1, late_gain: 1 }]
 }
 
 test "coral on a square that was never read is found, and not gained" {

@@ -15,3 +15,10 @@ pub fn first_patches(squares: [Square], width: Size) -> Grouping {
 pub fn site_of(maps: [Str]) -> Site {
   site.assemble(maps.map(map => survey.parse(map.replace("/", "\n"))))
 }
+
+// For maps that need no aligning. It puts the pins 12 before each one's first row, and sand before
+// any others.
+pub fn pinned_site(maps: [Str]) -> Site {
+  pinned: List<Text> = maps.map(map => "12{map.replace("/", "/..")}")
+  site_of(pinned.map(map => map[..]))
+}
