@@ -62,8 +62,8 @@ pub fn balance(before: [Square], after: [Square], kind: Kind) -> Balance {
   total
 }
 
-// Murky water alone, coming or going, never shows as growth or loss.
-pub proof fn murk_changes_nothing(before: [Square], after: [Square], kind: Kind) {
+// Silt alone, coming or going, never shows as growth or loss.
+pub proof fn silt_changes_nothing(before: [Square], after: [Square], kind: Kind) {
   require before.size == after.size
   require every at in 0..before.size {
     before[at] == after[at] or before[at] is :unreadable or after[at] is :unreadable

@@ -52,10 +52,10 @@ pub fn random_dives(seed: u64, churn: Int) -> List<Dive> {
   var planted = Map.of_pairs([(u8('1'), first_pins[0]), (u8('2'), first_pins[1])])
   for index in 0..rng.between(2, 6) {
     pins = next_pins(edit rng, edit planted, spots)
-    murk = rng.below(5)
+    silt = rng.below(5)
     mapped = rectangle_around(pins.keys() + rng.sample(spots, rng.below(min(spots.size, 10))))
     chart = Map.of(mapped, spot => {
-      (spot, pins.get(spot) else if rng.below(10) < murk { u8('?') } else { reef[spot] })
+      (spot, pins.get(spot) else if rng.below(10) < silt { u8('?') } else { reef[spot] })
     })
 
     dives.push(Dive { chart, turns: if index == 0 { 0 } else { rng.below(4) } })

@@ -71,7 +71,7 @@ test "the histories match it on a reef that keeps splitting and merging" (seed: 
   expect history.follow(assemble(series)) == history_model.histories(series)
 }
 
-test "murky water alone shows no growth, loss, split or sure merge" (seed: u64) {
+test "silt alone shows no growth, loss, split or sure merge" (seed: u64) {
   for colony in history.follow(assemble(random_dives(seed, 0))) {
     for entry in colony.entries {
       expect entry.tally.gained == 0 and entry.tally.lost == 0
@@ -160,7 +160,7 @@ test "--growth only adds a line to the end of each history" (seed: u64) {
   expect "{sections.join("\n\n")}\n" == plain
 }
 
-test "murky water alone shows no overall growth or loss" (seed: u64) {
+test "silt alone shows no overall growth or loss" (seed: u64) {
   for colony in history.follow(assemble(random_dives(seed, 0))) {
     expect growth.overall(colony.entries) is :no_change | :not_known
   }
