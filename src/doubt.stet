@@ -1,6 +1,6 @@
 // Tells whether the parts in a split or a merge could be joined where the diver couldn't see.
 import ./grid { Frame, Kind, Point, Square }
-import ./patches { Scene }
+import ./groups { Scene }
 import ./tally { View }
 
 // The squares that the giver had, and that the taker is seen on in the next survey. What a colony
@@ -54,13 +54,13 @@ fn HiddenJoins.find_regions(edit self, kind: Kind) {
     colony_at: @before.colony_at,
   }
 
-  for at, patch in patches.group(scene).patch_at {
+  for at, group in groups.find(scene).group_at {
     if @after.squares[at] != :coral(kind) { continue }
     giver = @before.colony_at[at] else continue
     if @kinds[giver] != kind { continue }
 
     part = Part { giver, taker: @after.colony_at[at] else panic("all coral is in a colony") }
-    region = patch else panic("a colony's ground was filled")
+    region = group else panic("a colony's ground was filled")
     if @squares[at] is :coral(_) {
       @regions[part] = :seen(region)
     } else if edit @regions.get_or_insert(part, :hidden(Set())) is :hidden(regions) {

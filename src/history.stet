@@ -4,7 +4,7 @@ part history_rules, history_proofs, history_series, history_silt, history_sums
 import ./doubt { HiddenJoins, Part }
 import ./grid { Frame, Kind, Square }
 import ./links { Link, Succession }
-import ./patches { Grouping, Scene }
+import ./groups { Grouping, Scene }
 import ./readings { last_reading }
 import ./site { Layer, Site }
 import ./tally { Silt, Tally, View }
@@ -60,35 +60,35 @@ type Tracker {
 
 fn Tracker.kinds(self) -> List<Kind> { @colonies.map(colony => colony.kind) }
 
-// Returns each patch's colony, and starts a colony for any patch that no name has passed to.
-fn Tracker.name_patches(edit self, later: Grouping, succession: Succession) -> List<Size> {
-  proved require every patch, link in succession.of_patch {
-    patch < later.patches.size
-      and link.patch == patch
+// Returns each group's colony, and starts a colony for any group that no name has passed to.
+fn Tracker.name_groups(edit self, later: Grouping, succession: Succession) -> List<Size> {
+  proved require every group, link in succession.of_group {
+    group < later.groups.size
+      and link.group == group
       and succession.of_colony.get(link.colony) == link
       and link.colony < @colonies.size
-      and @colonies[link.colony].kind == later.patches[patch].kind
+      and @colonies[link.colony].kind == later.groups[group].kind
   }
 
   claim @colony_at == old @colony_at and only_adds(old @colonies, @colonies)
   claim are_named(result, later, succession, old @colonies.size)
-  claim every patch, colony in result {
-    colony < @colonies.size and @colonies[colony].kind == later.patches[patch].kind
+  claim every group, colony in result {
+    colony < @colonies.size and @colonies[colony].kind == later.groups[group].kind
   }
 
-  claim start_at_patches(@colonies, old @colonies.size, result, later)
+  claim start_at_groups(@colonies, old @colonies.size, result, later)
 
   spec known = @colonies
   var named = List<Size>()
-  for index, patch in later.patches {
+  for index, group in later.groups {
     invariant named.size == index and only_adds(known, @colonies)
-    invariant start_at_patches(@colonies, known.size, named, later)
+    invariant start_at_groups(@colonies, known.size, named, later)
     invariant every done, colony in named {
-      colony < @colonies.size and @colonies[colony].kind == later.patches[done].kind
+      colony < @colonies.size and @colonies[colony].kind == later.groups[done].kind
     }
 
     invariant every done, colony in named {
-      if succession.of_patch.get(done) is some(link) {
+      if succession.of_group.get(done) is some(link) {
         colony == link.colony
       } else {
         colony >= known.size
@@ -99,15 +99,15 @@ fn Tracker.name_patches(edit self, later: Grouping, succession: Succession) -> L
       every i in 0..j { named[i] != named[j] }
     }
 
-    if succession.of_patch.get(index) is some(link) {
+    if succession.of_group.get(index) is some(link) {
       named.push(link.colony)
       continue
     }
 
-    edit number = @last_number.get_or_insert(patch.kind, 0)
+    edit number = @last_number.get_or_insert(group.kind, 0)
     number += 1
     named.push(@colonies.size)
-    @colonies.push(Colony { kind: patch.kind, number, first: patch.first })
+    @colonies.push(Colony { kind: group.kind, number, first: group.first })
   }
 
   named
@@ -120,15 +120,15 @@ fn find_heirs(found: [Link], succession: Succession, named: [Size]) -> Map<Size,
   var heirs = Map<Size, Size>()
   for link in found {
     if not succession.of_colony.has(link.colony) and not heirs.has(link.colony) {
-      heirs[link.colony] = named[link.patch]
+      heirs[link.colony] = named[link.group]
     }
   }
 
   heirs
 }
 
-// Returns the colony on each square of a new survey. A colony's hidden squares go with the patch
-// that leads to them. Any that no patch leads to stay, or pass to its heir.
+// Returns the colony on each square of a new survey. A colony's hidden squares go with the group
+// that leads to them. Any that no group leads to stay, or pass to its heir.
 fn Tracker.place_colonies(
   self,
   squares: [Square],
@@ -137,14 +137,14 @@ fn Tracker.place_colonies(
   heirs: Map<Size, Size>,
 ) -> List<Size?> {
   List.filled_by(squares.size, at => {
-    if later.patch_at[at] is some(patch) { return named[patch] }
+    if later.group_at[at] is some(group) { return named[group] }
     if squares[at] is not :unreadable { return none }
     colony = try @colony_at[at]
     heirs.get(colony) else colony
   })
 }
 
-// The links to a new survey's patches, the colony that each patch is in, and the one on each
+// The links to a new survey's groups, the colony that each group is in, and the one on each
 // square.
 data Handover {
   found: List<Link>,
@@ -168,11 +168,11 @@ fn Tracker.hand_over(edit self, squares: [Square], width: Size) -> Handover {
   spec was = self
   kinds = @kinds()
   scene = Scene { squares, width, kinds, colony_at: @colony_at }
-  later = patches.group(scene)
+  later = groups.find(scene)
   found = links.by_strength(links.find(scene, later))
   succession = links.pass_names(found)
   prove are_matched(was, squares, later, found, succession)
-  named = @name_patches(later, succession)
+  named = @name_groups(later, succession)
   heirs = find_heirs(found, succession, named)
   colony_at = @place_colonies(squares, later, named, heirs)
   proof {
@@ -202,11 +202,11 @@ fn find_ties(
   for done, link in found {
     invariant tells_links(ties, found[..done], named, was, now)
 
-    (giver, taker) = (link.colony, named[link.patch])
+    (giver, taker) = (link.colony, named[link.group])
     if giver == taker { continue }
 
-    is_split = succession.of_colony.has(giver)      // The giver lives on in another patch.
-    is_merge = succession.of_patch.has(link.patch)  // The taker was there already.
+    is_split = succession.of_colony.has(giver)      // The giver lives on in another group.
+    is_merge = succession.of_group.has(link.group)  // The taker was there already.
     (giving, taking) = if is_split and is_merge {
       (Relation.gave_part, Relation.took_part)
     } else if is_split {

@@ -1,5 +1,5 @@
 import ./dives
-import ./sketch { first_patches, pinned_site, site_of }
+import ./sketch { first_groups, pinned_site, site_of }
 
 // Returns a line for each colony.
 fn stories(maps: [Str]) -> List<Text> {
@@ -142,8 +142,8 @@ test "a gap that was seen leaves no doubt" {
 // Whether coral on every unreadable square would connect the two squares of type A.
 fn are_joinable(squares: [Square], width: Size, one: Size, other: Size) -> Bool {
   filled = squares.map(square => if square is :unreadable { Square.coral('A') } else { square })
-  patch_at = first_patches(filled, width).patch_at
-  patch_at[one] == patch_at[other]
+  group_at = first_groups(filled, width).group_at
+  group_at[one] == group_at[other]
 }
 
 test "parts that were seen are in doubt just if unreadable squares could join them" (seed: u64) {

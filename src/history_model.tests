@@ -75,16 +75,16 @@ fn parts_in(chart: Chart, earlier: [Body]) -> List<Body> {
   parts
 }
 
-// Returns the earlier colony whose name each patch takes.
+// Returns the earlier colony whose name each part takes.
 fn names_for(earlier: [Body], seen: [Body]) -> List<Int?> {
   var names: List<Int?> = List.filled(seen.size, none)
   loop {
     var best = 0, pair = (0, 0)
     for colony, body in earlier {
-      for patch, later in seen {
-        if names[patch] is none and not names.has(colony) and overlap(body, later) > best {
+      for part, later in seen {
+        if names[part] is none and not names.has(colony) and overlap(body, later) > best {
           best = overlap(body, later)
-          pair = (colony, patch)
+          pair = (colony, part)
         }
       }
     }
@@ -177,15 +177,15 @@ pub fn record_of(series: [Dive]) -> Record {
     mapped = Set.of(rectangle_around(series[..=survey].flat_map(dive => dive.chart.keys())))
     found = parts_in(after, earlier)
     var seen = earlier.map(body => Body { letter: body.letter, ground: Set() })
-    for patch, name in names_for(earlier, found) {
-      body = found[patch]
+    for part, name in names_for(earlier, found) {
+      body = found[part]
       if name is some(colony) {
         seen[colony] = body
         continue
       }
 
       first =
-        after.keys().find_where(spot => body.ground.has(spot)) else panic("a patch has a square")
+        after.keys().find_where(spot => body.ground.has(spot)) else panic("a part has a square")
       number = colonies.count(colony => colony.kind == body.letter) + 1
       colonies.push(Colony { kind: body.letter, number, first })
       earlier.push(Body { letter: body.letter, ground: Set() })

@@ -2,7 +2,7 @@
 // history_rules.stet.
 part of history
 
-// `found` has the links from the tracker's colonies to the patches, and `succession` passes names
+// `found` has the links from the tracker's colonies to the groups, and `succession` passes names
 // along them.
 spec fn are_matched(
   was: Tracker,
@@ -11,20 +11,20 @@ spec fn are_matched(
   found: [Link],
   succession: Succession,
 ) -> Bool {
-  patches.covers(later, squares)
+  groups.covers(later, squares)
     and was.colony_at.size == squares.size
     and (every link in found {
       link.square < squares.size
         and link.colony < was.colonies.size
         and was.colony_at[link.square] == link.colony
-        and later.patch_at[link.square] == link.patch
+        and later.group_at[link.square] == link.group
         and squares[link.square] == :coral(was.colonies[link.colony].kind)
     })
     and (every at, square in squares {
       if was.colony_at[at] is some(colony)
           and colony < was.colonies.size
           and square == :coral(was.colonies[colony].kind) {
-        any link in found { link.colony == colony and later.patch_at[at] == link.patch }
+        any link in found { link.colony == colony and later.group_at[at] == link.group }
       }
     })
     and links.passes_along(succession, found)
@@ -36,11 +36,11 @@ spec fn only_adds(known: [Colony], colonies: [Colony]) -> Bool {
     and every index in known.size..colonies.size { colonies[index].entries.is_empty() }
 }
 
-// Each patch has the name that passed to it, or else a new one, and no two have the same.
+// Each group has the name that passed to it, or else a new one, and no two have the same.
 spec fn are_named(named: [Size], later: Grouping, succession: Succession, known: Int) -> Bool {
-  named.size == later.patches.size
-    and (every patch, colony in named {
-      if succession.of_patch.get(patch) is some(link) {
+  named.size == later.groups.size
+    and (every group, colony in named {
+      if succession.of_group.get(group) is some(link) {
         colony == link.colony
       } else {
         colony >= known
@@ -51,11 +51,11 @@ spec fn are_named(named: [Size], later: Grouping, succession: Succession, known:
     }
 }
 
-// Each new colony was made for a patch, and has its first square.
-spec fn start_at_patches(colonies: [Colony], known: Size, named: [Size], later: Grouping) -> Bool {
+// Each new colony was made for a group, and has its first square.
+spec fn start_at_groups(colonies: [Colony], known: Size, named: [Size], later: Grouping) -> Bool {
   every colony in known..colonies.size {
-    any patch in 0..min(named.size, later.patches.size) {
-      named[patch] == colony and colonies[colony].first == later.patches[patch].first
+    any group in 0..min(named.size, later.groups.size) {
+      named[group] == colony and colonies[colony].first == later.groups[group].first
     }
   }
 }
@@ -71,16 +71,16 @@ spec fn are_heirs(
     succession.of_colony.has(link.colony) or heirs.has(link.colony)
   })
     and every colony, heir in heirs {
-      any link in found { link.colony == colony and named.get(link.patch) == heir }
+      any link in found { link.colony == colony and named.get(link.group) == heir }
     }
 }
 
-// Each readable square is in the colony that its patch was named as.
+// Each readable square is in the colony that its group was named as.
 spec fn shows_names(now: View, later: Grouping, named: [Size]) -> Bool {
-  later.patch_at.size == now.squares.size and every at, square in now.squares {
+  later.group_at.size == now.squares.size and every at, square in now.squares {
     if square is not :unreadable {
-      match later.patch_at[at] {
-        some(patch) => patch < named.size and now.colony_at[at] == named[patch]
+      match later.group_at[at] {
+        some(group) => group < named.size and now.colony_at[at] == named[group]
         none => now.colony_at[at] is none
       }
     }
@@ -100,21 +100,21 @@ spec fn hands_on_hidden(was: Tracker, now: View, heirs: Map<Size, Size>) -> Bool
   }
 }
 
-// The links to patches are just the links between colonies.
+// The links to groups are just the links between colonies.
 spec fn are_the_links(found: [Link], named: [Size], was: Tracker, now: View) -> Bool {
   (every link in found {
-    link.patch < named.size and is_linked(was, now, link.colony, named[link.patch])
+    link.group < named.size and is_linked(was, now, link.colony, named[link.group])
   })
     and every giver: Size {
       every taker: Size {
         if is_linked(was, now, giver, taker) {
-          any link in found { link.colony == giver and named.get(link.patch) == taker }
+          any link in found { link.colony == giver and named.get(link.group) == taker }
         }
       }
     }
 }
 
-// A colony's name passed on just if it's still seen, and a patch got an old name just if one passed
+// A colony's name passed on just if it's still seen, and a group got an old name just if one passed
 // to it.
 spec fn tells_survivors(
   found: [Link],
@@ -124,9 +124,9 @@ spec fn tells_survivors(
   now: View,
 ) -> Bool {
   every link in found {
-    link.patch < named.size
+    link.group < named.size
       and succession.of_colony.has(link.colony) == is_seen(now, link.colony)
-      and succession.of_patch.has(link.patch) == (named[link.patch] < was.colonies.size)
+      and succession.of_group.has(link.group) == (named[link.group] < was.colonies.size)
   }
 }
 
@@ -153,7 +153,7 @@ spec fn tells_links(
     every tie in ties_of(ties, colony) { comes_from_link(was, now, colony, tie) }
   })
     and every link in told {
-      if named.get(link.patch) is some(taker) and taker != link.colony {
+      if named.get(link.group) is some(taker) and taker != link.colony {
         (giving, taking) = relations(was, now, link.colony, taker)
         has_tie(ties_of(ties, link.colony), giving, taker)
           and has_tie(ties_of(ties, taker), taking, link.colony)

@@ -71,7 +71,7 @@ spec fn is_step(was: Tracker, squares: [Square], width: Int, a: Int, b: Int) -> 
   width > 0
     and 0 <= a < squares.size
     and 0 <= b < squares.size
-    and patches.touch(a, b, width)
+    and groups.touch(a, b, width)
     and ((squares[a] is :coral(_) and squares[a] == squares[b]) or any colony: Size {
       is_open_to(was, squares, colony, a) and is_open_to(was, squares, colony, b)
     })

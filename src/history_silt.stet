@@ -10,7 +10,7 @@ spec fn is_closed(body: Body) -> Bool {
   body.width > 0 and body.has.size == body.reef.size and every a, square in body.reef {
     if body.has[a] {
       square == :coral(body.kind) and every b, other in body.reef {
-        if patches.touch(a, b, body.width) and other == square { body.has[b] }
+        if groups.touch(a, b, body.width) and other == square { body.has[b] }
       }
     }
   }
@@ -20,7 +20,7 @@ spec fn is_closed(body: Body) -> Bool {
 spec fn parts_no_neighbors(cut: [Bool], body: Body) -> Bool {
   body.width > 0 and cut.size == body.has.size and every a in 0..cut.size {
     every b in 0..cut.size {
-      if body.has[a] and body.has[b] and patches.touch(a, b, body.width) { cut[a] == cut[b] }
+      if body.has[a] and body.has[b] and groups.touch(a, b, body.width) { cut[a] == cut[b] }
     }
   }
 }
@@ -150,7 +150,7 @@ proof fn steps_unite_the_body(was: Tracker, now: View, body: Body) {
   require now.squares.size == body.has.size
   require every a in 0..body.has.size {
     every b in 0..body.has.size {
-      if body.has[a] and body.has[b] and patches.touch(a, b, body.width) {
+      if body.has[a] and body.has[b] and groups.touch(a, b, body.width) {
         is_step(was, now.squares, body.width, a, b)
       }
     }

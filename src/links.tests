@@ -1,23 +1,23 @@
-import ./patches
-import ./sketch { first_patches, squares_of }
+import ./groups
+import ./sketch { first_groups, squares_of }
 
-// Takes two maps of one row, and treats the first one's patches as the colonies.
+// Takes two maps of one row, and treats the first one's groups as the colonies.
 fn links_between(before: Str, after: Str) -> List<Link> {
-  earlier = first_patches(squares_of(before), before.size)
-  (squares, kinds) = (squares_of(after), earlier.patches.map(patch => patch.kind))
-  scene = Scene { squares, width: after.size, kinds, colony_at: earlier.patch_at }
-  find(scene, patches.group(scene))
+  earlier = first_groups(squares_of(before), before.size)
+  (squares, kinds) = (squares_of(after), earlier.groups.map(group => group.kind))
+  scene = Scene { squares, width: after.size, kinds, colony_at: earlier.group_at }
+  find(scene, groups.find(scene))
 }
 
-// Returns pairs of a colony and the patch that keeps its name.
+// Returns pairs of a colony and the group that keeps its name.
 fn names_kept(before: Str, after: Str) -> List<(Size, Size)> {
   pass_names(by_strength(links_between(before, after))).of_colony
-    .map((colony, link) => (colony, link.patch))
+    .map((colony, link) => (colony, link.group))
     .sorted()
 }
 
-test "links patches of one type that overlap" {
-  expect links_between("B.AAA.", "...AAA") == [Link { colony: 1, patch: 0, overlap: 2, square: 3 }]
+test "links groups of one type that overlap" {
+  expect links_between("B.AAA.", "...AAA") == [Link { colony: 1, group: 0, overlap: 2, square: 3 }]
 }
 
 test "being next to a colony, or on one of another type, isn't a link" {
@@ -34,7 +34,7 @@ test "joined patches overlap as one, and only where they're seen" {
   expect names_kept("AAAAAAAA", "A???.AA.") == [(0, 1)]
 }
 
-test "a tie goes to the older colony, and then to the first patch" {
+test "a tie goes to the older colony, and then to the first group" {
   expect names_kept("A.A", "AAA") == [(0, 0)]
   expect names_kept("AAA", "A.A") == [(0, 0)]
 }

@@ -1,14 +1,14 @@
-import ./sketch { first_patches, squares_of }
+import ./sketch { first_groups, squares_of }
 
-// Draws each square as its patch's index.
+// Draws each square as its group's index.
 fn numbered(map: Str) -> Text {
   width = map.cut('/').0.size
-  grouping = first_patches(squares_of(map), width)
-  marks: List<Text> = grouping.patch_at.map(patch => if patch is some(n) { "{n}" } else { "." })
+  grouping = first_groups(squares_of(map), width)
+  marks: List<Text> = grouping.group_at.map(group => if group is some(n) { "{n}" } else { "." })
   marks.chunks(width).map(row => row.join("")).join("/")
 }
 
-test "letters of one type that share a side are one patch" {
+test "letters of one type that share a side are in one group" {
   expect numbered("A.A/A.A/AAA") == "0.0/0.0/000"
   expect numbered("AAA/ABA/AAA") == "000/010/000"
   expect numbered("A/A/./A") == "0/0/./1"
@@ -25,7 +25,7 @@ test "the end of a row doesn't touch the start of the next" {
   expect numbered("A.A/A..") == "0.1/0.."
 }
 
-test "a patch knows its type and its first square" {
-  expect first_patches(squares_of(".B/AB"), 2).patches
-    == [Patch { kind: 'B', first: 1 }, Patch { kind: 'A', first: 2 }]
+test "a group knows its type and its first square" {
+  expect first_groups(squares_of(".B/AB"), 2).groups
+    == [Group { kind: 'B', first: 1 }, Group { kind: 'A', first: 2 }]
 }
