@@ -8,10 +8,23 @@ pub data Amount { squares: Int, percent: Int }
 
 pub type Growth = grew(Amount) | shrank(Amount) | no_change | not_known
 
-// The percentage is the nearest whole number, with halves rounded up.
+// `percent` is the nearest whole percentage, with halves rounded up.
+spec fn rounds_to(squares: Int, first_size: Int, percent: Int) -> Bool {
+  -first_size < 2 * (percent * first_size - 100 * squares) <= first_size
+}
+
 spec fn is_exact(given: Amount, squares: Int, first_size: Int) -> Bool {
-  given.squares == squares
-    and -first_size < 2 * (given.percent * first_size - 100 * squares) <= first_size
+  given.squares == squares and rounds_to(squares, first_size, given.percent)
+}
+
+// A loss is exact, except that one which leaves some of the colony is 99% where it would round to
+// 100%.
+spec fn is_true_loss(given: Amount, from: Int, to: Int) -> Bool {
+  if to > 0 and rounds_to(from - to, from, 100) {
+    given.squares == from - to and given.percent == 99
+  } else {
+    is_exact(given, from - to, from)
+  }
 }
 
 // Whether a history has any growth to give.
@@ -31,6 +44,14 @@ fn amount(squares: Int, first_size: Int) -> Amount {
   Amount { squares, percent: (200 * squares + first_size) / (2 * first_size) }
 }
 
+// Only a colony with nothing left has lost 100%.
+fn loss(first_size: Int, last_size: Int) -> Amount {
+  proved require first_size > 0, last_size < first_size
+
+  rounded = amount(first_size - last_size, first_size)
+  if last_size > 0 { Amount { ..rounded, percent: min(rounded.percent, 99) } } else { rounded }
+}
+
 // Compares the last size in a history with the first.
 pub fn overall(entries: [Entry]) -> Growth {
   proved require entries.size > 0 and entries[0].tally.size > 0
@@ -39,8 +60,7 @@ pub fn overall(entries: [Entry]) -> Growth {
     (from, to) = (start.tally.size, end.tally.size)
     match result {
       :grew(given) => to > from and is_exact(given, to - from, from)
-      :shrank(given) if 0 < 200 * to <= from => given.squares == from - to and given.percent == 99
-      :shrank(given) => to < from and is_exact(given, from - to, from)
+      :shrank(given) => to < from and is_true_loss(given, from, to)
       :no_change => to == from
       :not_known => true
     }
@@ -69,10 +89,7 @@ pub fn overall(entries: [Entry]) -> Growth {
   } else if difference > 0 {
     :grew(amount(difference, first.tally.size))
   } else if difference < 0 {
-    loss = amount(-difference, first.tally.size)
-    :shrank(
-      if last.tally.size > 0 { Amount { ..loss, percent: min(loss.percent, 99) } } else { loss }
-    )
+    :shrank(loss(first.tally.size, last.tally.size))
   } else {
     :no_change
   }
