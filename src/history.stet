@@ -48,15 +48,23 @@ fn Colony.has_ended(self) -> Bool {
 
 // A colony is known by its index in `colonies`. `colony_at` has the colony that was on each square
 // when that square was last readable, which is how one is found again after it was out of sight.
-// `last_read` has what the square showed then.
+// `last_read` has what the square showed then, and `squares` what it showed in the latest survey.
 type Tracker {
   colonies: List<Colony> = [],
   last_number: Map<Kind, Size> = Map(),
   colony_at: List<Size?>,
   last_read: List<Square>,
+  squares: List<Square>,
 }
+  claim @last_read.size == @colony_at.size and @squares.size == @colony_at.size
   claim have_own_names(@colonies)
   claim every colony in @colonies { colony.number <= (@last_number.get(colony.kind) else 0) }
+
+// Before the first survey, every square counts as unreadable.
+fn Tracker.new(area: Size) -> Tracker {
+  squares = List.filled(area, Square.unreadable)
+  Tracker { colony_at: List.filled(area, none), last_read: squares, squares }
+}
 
 fn Tracker.kinds(self) -> List<Kind> { @colonies.map(colony => colony.kind) }
 
@@ -279,32 +287,24 @@ fn status_of(
   }
 }
 
-// Moves on from the `earlier` surveys, whose last showed `before`, to the one that shows `after`.
-// `mapped` is the part of the frame that they reach together. Nothing here may depend on the rest,
-// which only later maps bring in.
-fn Tracker.advance(
-  edit self,
-  earlier: [Layer],
-  before: [Square],
-  after: [Square],
-  frame: Frame,
-  mapped: Frame,
-) {
-  proved require fits_survey(@colonies, @colony_at, before), lives_on_its_ground(self)
-  proved require remembers(self, before)
-  claim is_true_step(old self, self, earlier.size, before, after, frame.width)
-  claim has_true_silt(old self, self, earlier, before, after)
+// Moves on to the next survey.
+fn Tracker.advance(edit self, site: Site, survey: Size) {
+  require survey < site.layers.size
+  proved require is_true_stage(self, site.layers, survey)
+  claim is_true_step(old self, self, site, survey)
 
   // No colony is said to have disappeared while some of its ground is unreadable.
   claim every at, holder in old @colony_at {
-    if holder is some(index) and after[at] is :unreadable {
+    if holder is some(index) and site.layers[survey].squares[at] is :unreadable {
       @colonies[index].entries.last() is some(entry) and entry.status is not :disappeared
     }
   }
 
   spec was = self
-  survey = earlier.size
+  (earlier, after) = (site.layers[..survey], site.layers[survey].squares[..])
+  (frame, mapped) = (site.frame, site.layers[survey].mapped)
   Handover { found, succession, named, colony_at } = @hand_over(after, frame.width)
+  before = @squares[..]
   old_view = View { squares: before, colony_at: @colony_at }
   new_view = View { squares: after, colony_at }
   kinds = @kinds()
@@ -332,16 +332,8 @@ fn Tracker.advance(
     invariant @colonies.size == all_named.size
     invariant every other in index..@colonies.size { @colonies[other] == all_named[other] }
     invariant every done in 0..index {
-      is_updated(was, old_view, new_view, survey, done, @colonies[done])
+      is_updated(was, new_view, earlier, done, @colonies[done])
         and @colonies[done].has_ended() != has_ground[done]
-    }
-
-    invariant every done in 0..index {
-      all_named[done].has_ended()
-        or (@colonies[done].entries.last() is some(entry)
-          and entry.silt == silts[done]
-          and @colonies[done].entries[0].survey
-            == (all_named[done].entries.first()?.survey else survey))
     }
 
     // It has ended. Most have in a long series, and it's slow to look in each one's entries.
@@ -354,16 +346,7 @@ fn Tracker.advance(
       has_unread[index],
     )
     own_ties = if ties.get(index) is some(list) { in_order(list) } else { [] }
-    proof totals_settle_status(
-      was,
-      old_view,
-      new_view,
-      all_named,
-      index,
-      tallies[index],
-      own_ties,
-      status,
-    )
+    proof totals_settle_status(was, new_view, all_named, index, tallies[index], own_ties, status)
     colony.entries.push(Entry {
       survey,
       status,
@@ -375,17 +358,14 @@ fn Tracker.advance(
 
   @colony_at = colony_at
   readings.update(edit @last_read, after)
+  @squares = copy after
 }
 
 // Returns the colonies in the order that they were found.
 pub fn follow(site: Site) -> List<Colony> {
   // Every entry is true of the ground that its colony held before and after that survey.
-  spec nothing_read = List.filled(site.frame.area(), Square.unreadable)
   claim any run: Run {
-    is_true_run(run.stages, site.layers, site.frame.width, nothing_read)
-      and (every count, stage in run.stages { holds_last_readings(stage, site.layers, count) })
-      and keeps_true_silt(run.stages, site.layers, nothing_read, site.layers.size)
-      and result == run.stages[site.layers.size].colonies
+    is_run_of(run, site, site.layers.size) and result == run.stages[site.layers.size].colonies
   }
 
   claim have_own_names(result)
@@ -408,38 +388,20 @@ pub fn follow(site: Site) -> List<Colony> {
     every colony in result { never_gains_or_loses(colony) }
   }
 
-  unseen = List.filled(site.frame.area(), Square.unreadable)
-  var tracker = Tracker { colony_at: List.filled(site.frame.area(), none), last_read: unseen }
-  spec var run = Run { stages: [tracker] }
-  for index, layer in site.layers {
+  var tracker = Tracker(site.frame.area())
+  spec var run = Run { site, stages: [tracker] }
+  for survey in 0..site.layers.size {
     // The stages so far are a true run, which ends with the tracker.
-    invariant is_true_run(run.stages, site.layers[..index], site.frame.width, unseen)
-    invariant identical(run.stages[index], tracker)
+    invariant is_run_of(run, site, survey) and identical(run.stages[survey], tracker)
 
-    // Each step has counted what silt hid.
-    invariant keeps_true_silt(run.stages, site.layers, unseen, index)
-
-    // Each stage remembers what the surveys before it last read.
-    invariant every count, stage in run.stages { holds_last_readings(stage, site.layers, count) }
-
-    before = if index == 0 { unseen[..] } else { site.layers[index - 1].squares[..] }
-    tracker.advance(site.layers[..index], before, layer.squares, site.frame, layer.mapped)
-    proof readings_carry_on(
-      run.stages[index],
-      tracker,
-      site.layers,
-      index,
-      before,
-      site.frame.width,
-    )
-    spec run = Run { stages: run.stages + [tracker] }
+    tracker.advance(site, survey)
+    spec run = Run { site, stages: run.stages + [tracker] }
   }
 
-  proof whole_run_keeps_the_rules(
-    run.stages, site.layers, site.frame.width, unseen, site.layers.size,
-  )
-  proof if site.layers.size > 0 {
-    whole_run_adds_up(run.stages, site.layers, site.frame.width, unseen, site.layers.size)
+  proof {
+    run_is_unbroken(run, site.layers.size)
+    run_adds_up(run, site.layers.size)
+    if readings.never_change(site.layers) { run_shows_no_change(run, site.layers.size) }
   }
 
   prove every survey, layer in site.layers {
@@ -449,15 +411,7 @@ pub fn follow(site: Site) -> List<Colony> {
       }
     }
   } by {
-    whole_run_tells_late(
-      run.stages, site.layers, site.frame.width, unseen, site.layers.size, kind, survey, is_gain,
-    )
-  }
-
-  proof if readings.never_change(site.layers) {
-    silt_gains_and_loses_nothing(
-      run.stages, site.layers, site.frame.width, unseen, site.layers.size,
-    )
+    run_tells_late(run, site.layers.size, kind, survey, is_gain)
   }
 
   tracker.colonies

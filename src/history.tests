@@ -151,13 +151,12 @@ test "parts that were seen are in doubt just if unreadable squares could join th
   reef = site_of(maps.map(map => map[..]))
   (width, area) = (reef.frame.width, reef.frame.area())
   indexes = List.filled_by(area, at => at)
-  var before = List.filled(area, Square.unreadable)
-  var tracker = Tracker { colony_at: List.filled(area, none), last_read: before }
+  var before = List.filled(area, Square.unreadable), tracker = Tracker(area)
   for survey, layer in reef.layers {
     after = layer.squares
     seen = indexes.filter(at => after[at] is :coral(_))
     held = copy tracker.colony_at
-    tracker.advance(reef.layers[..survey], before, after, reef.frame, layer.mapped)
+    tracker.advance(reef, survey)
     for giver, colony in tracker.colonies {
       entry = colony.entries.first_where(entry => entry.survey == survey) else continue
       for tie in entry.ties {

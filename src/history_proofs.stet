@@ -181,10 +181,13 @@ proof fn ground_follows_links(
   prove every colony, _ in succession.of_colony { is_linked(was, now, colony, colony) }
 }
 
-// The tracker's last readings fit its colonies, and have all that could be read in `squares`.
-spec fn remembers(tracker: Tracker, squares: [Square]) -> Bool {
+// The tracker's last readings fit its colonies, and have all that could be read in its latest
+// survey.
+spec fn remembers(tracker: Tracker) -> Bool {
   fits_survey(tracker.colonies, tracker.colony_at, tracker.last_read)
-    and every at, square in squares { square is :unreadable or tracker.last_read.get(at) == square }
+    and every at, square in tracker.squares {
+      square is :unreadable or tracker.last_read.get(at) == square
+    }
 }
 
 // The colony has a square with no last reading.
@@ -195,7 +198,6 @@ spec fn holds_unread(colony_at: [Size?], last_read: [Square], colony: Size) -> B
 // `status_of` only looks at a few totals, but they're enough.
 proof fn totals_settle_status(
   was: Tracker,
-  before: View,
   now: View,
   colonies: [Colony],
   colony: Size,
@@ -203,13 +205,12 @@ proof fn totals_settle_status(
   ties: [Tie],
   status: Status,
 ) {
-  require before.colony_at == was.colony_at,
-    fits_survey(was.colonies, was.colony_at, before.squares)
+  require fits_survey(was.colonies, was.colony_at, was.squares)
   require only_adds(was.colonies, colonies), fits_survey(colonies, now.colony_at, now.squares)
   require keeps_hidden_ground(was, now), keeps_names_by_overlap(was, now)
-  require remembers(was, before.squares)
+  require remembers(was)
   require colony < colonies.size, colony < was.colonies.size or is_seen(now, colony)
-  require tally.is_exact(counts, before, now, colony, now.squares.size)
+  require tally.is_exact(counts, was.view(), now, colony, now.squares.size)
   require are_true_ties(was, now, colony, ties)
   require status == status_of(
     colony >= was.colonies.size,
@@ -218,14 +219,13 @@ proof fn totals_settle_status(
     holds_ground(now.colony_at, colony),
     holds_unread(now.colony_at, was.last_read, colony),
   )
-  claim is_true_status(was, before.squares, now, colony, colonies[colony].kind, status)
+  claim is_true_status(was, now, colony, colonies[colony].kind, status)
   claim status.is_seen() == (counts.size > 0)
   claim (status is :absorbed | :disappeared) != holds_ground(now.colony_at, colony)
 
   prove (counts.size > 0) == is_seen(now, colony)
-  prove (counts.revealed > 0) == any at in 0..now.squares.size {
-    shows(now, colony, at) and before.squares[at] is :unreadable
-  }
+  prove (counts.revealed > 0)
+    == any at in 0..now.squares.size { shows(now, colony, at) and was.squares[at] is :unreadable }
 
   prove if ties.size > 0 { comes_from_link(was, now, colony, ties[0]) }
 }
@@ -239,17 +239,4 @@ proof fn ended_colonies_stay_away(was: Tracker, now: View) {
   claim every index, colony in was.colonies {
     if colony.has_ended() { not holds_ground(now.colony_at, index) }
   }
-}
-
-proof fn readings_carry_on(
-  was: Tracker,
-  next: Tracker,
-  layers: [Layer],
-  index: Size,
-  before: [Square],
-  width: Size,
-) {
-  require index < layers.size, holds_last_readings(was, layers, index)
-  require is_true_step(was, next, index, before, layers[index].squares, width)
-  claim holds_last_readings(next, layers, index + 1)
 }

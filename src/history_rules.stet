@@ -2,6 +2,12 @@
 // tracker before a survey, and `now` is that survey with the colonies put on it.
 part of history
 
+// The latest survey, with the colonies on it.
+spec fn Tracker.view(self) -> View { View { squares: @squares, colony_at: @colony_at } }
+
+// The same, with each square's last reading.
+spec fn Tracker.last_view(self) -> View { View { squares: @last_read, colony_at: @colony_at } }
+
 // No name is used twice.
 spec fn have_own_names(colonies: [Colony]) -> Bool {
   colonies.all_distinct(colony => (colony.kind, colony.number))
@@ -198,17 +204,10 @@ spec fn is_seen_without(squares: [Square], colony_at: [Size?], colony: Int, kind
 }
 
 // What each status means. No two of them can be true at once.
-spec fn is_true_status(
-  was: Tracker,
-  before: [Square],
-  now: View,
-  colony: Int,
-  kind: Kind,
-  status: Status,
-) -> Bool {
+spec fn is_true_status(was: Tracker, now: View, colony: Int, kind: Kind, status: Status) -> Bool {
   is_new = colony >= was.colonies.size
   has_parent = any giver: Size { is_linked(was, now, giver, colony) }
-  was_absent = is_seen_without(before, now.colony_at, colony, kind)
+  was_absent = is_seen_without(was.squares, now.colony_at, colony, kind)
   was_last_absent = is_seen_without(was.last_read, now.colony_at, colony, kind)
   is_absent = is_seen_without(now.squares, was.colony_at, colony, kind)
   match status {
@@ -223,25 +222,30 @@ spec fn is_true_status(
   }
 }
 
-// A colony that had ended is left alone. Any other gets one more entry, which is true.
-spec fn is_updated(
-  was: Tracker,
-  before: View,
-  now: View,
-  survey: Int,
-  index: Int,
-  colony: Colony,
-) -> Bool {
-  earlier = was.colonies.get(index) else Colony { ..colony, entries: [] }
-  if earlier.has_ended() { return colony == earlier }
-  (colony.kind, colony.number, colony.first) == (earlier.kind, earlier.number, earlier.first)
-    and colony.entries.last() is some(entry)
-    and colony.entries == earlier.entries + [entry]
-    and entry.survey == survey
-    and tally.is_exact(entry.tally, before, now, index, now.squares.size)
+// A colony that had ended is left alone. Any other gets one more entry, which is true of the survey
+// that follows the `earlier` ones.
+spec fn is_updated(was: Tracker, now: View, earlier: [Layer], index: Int, colony: Colony) -> Bool {
+  known = was.colonies.get(index) else Colony { ..colony, entries: [] }
+  if known.has_ended() { return colony == known }
+  entry = colony.entries.last() else return false
+  (start, area) = (colony.entries[0].survey, now.squares.size)
+  (colony.kind, colony.number, colony.first) == (known.kind, known.number, known.first)
+    and colony.entries == known.entries + [entry]
+    and entry.survey == earlier.size
+    and tally.is_exact(entry.tally, was.view(), now, index, area)
+    and tally.is_true_silt(
+      entry.silt,
+      earlier,
+      was.last_view(),
+      was.squares,
+      now,
+      index,
+      start,
+      area,
+    )
     and entry.status.is_seen() == (entry.tally.size > 0)
     and are_true_ties(was, now, index, entry.ties)
-    and is_true_status(was, before.squares, now, index, colony.kind, entry.status)
+    and is_true_status(was, now, index, colony.kind, entry.status)
 }
 
 // Each new colony is seen, and starts at its `first` square.
@@ -259,78 +263,9 @@ spec fn lives_on_its_ground(tracker: Tracker) -> Bool {
   }
 }
 
-// All that holds of one step, from the tracker `was` to `next`. `before` and `after` are what the
-// earlier survey and this one show.
-spec fn is_true_step(
-  was: Tracker,
-  next: Tracker,
-  survey: Int,
-  before: [Square],
-  after: [Square],
-  width: Size,
-) -> Bool {
-  if was.colony_at.size != before.size or not fits_survey(next.colonies, next.colony_at, after) {
-    return false
-  }
-
-  earlier = View { squares: before, colony_at: was.colony_at }
-  now = View { squares: after, colony_at: next.colony_at }
-  is_true_ground(was, now, width)
-    and next.colonies.size >= was.colonies.size
-    and (every index, colony in next.colonies {
-      is_updated(was, earlier, now, survey, index, colony)
-    })
-    and finds_new_colonies(was, now, next.colonies)
-    and lives_on_its_ground(next)
-    and readings.are_updated(was.last_read, after, next.last_read)
-}
-
-// Each colony that hadn't ended has true counts of silt in its newest entry.
-spec fn has_true_silt(
-  was: Tracker,
-  next: Tracker,
-  earlier: [Layer],
-  before: [Square],
-  after: [Square],
-) -> Bool {
-  if was.last_read.size != was.colony_at.size or after.size != next.colony_at.size { return false }
-  last = View { squares: was.last_read, colony_at: was.colony_at }
-  now = View { squares: after, colony_at: next.colony_at }
-  every index, colony in next.colonies {
-    (index < was.colonies.size and was.colonies[index].has_ended())
-      or (colony.entries.last() is some(entry)
-        and tally.is_true_silt(
-          entry.silt,
-          earlier,
-          last,
-          before,
-          now,
-          index,
-          colony.entries[0].survey,
-          after.size,
-        ))
-  }
-}
-
-// The tracker as it starts, and then after each survey.
-spec data Run { stages: List<Tracker> }
-
-// The stages start with no colonies, and take a true step for each layer. `unseen` stands for the
-// survey before the first.
-spec fn is_true_run(stages: [Tracker], layers: [Layer], width: Size, unseen: [Square]) -> Bool {
-  stages.size == layers.size + 1
-    and stages[0].colonies.is_empty()
-    and (every holder in stages[0].colony_at { holder is none })
-    and every index, layer in layers {
-      before = if index == 0 { unseen } else { layers[index - 1].squares }
-      is_true_step(stages[index], stages[index + 1], index, before, layer.squares, width)
-    }
-}
-
 // After `count` layers, a square is in a colony just if it last showed coral. That colony is of the
 // same type, and hasn't ended. The tracker has each square's last reading.
 spec fn holds_last_readings(tracker: Tracker, layers: [Layer], count: Int) -> Bool {
-  if tracker.last_read.size != tracker.colony_at.size { return false }
   readings.are_last(tracker.last_read, layers, count) and every at, holder in tracker.colony_at {
     match holder {
       some(index) => tracker.colonies.get(index) is some(colony)
@@ -341,9 +276,43 @@ spec fn holds_last_readings(tracker: Tracker, layers: [Layer], count: Int) -> Bo
   }
 }
 
-spec fn keeps_true_silt(stages: [Tracker], layers: [Layer], unseen: [Square], count: Int) -> Bool {
-  count < stages.size and count <= layers.size and every index in 0..count {
-    before = if index == 0 { unseen } else { layers[index - 1].squares }
-    has_true_silt(stages[index], stages[index + 1], layers[..index], before, layers[index].squares)
-  }
+// All that holds of the tracker after the first `count` layers.
+spec fn is_true_stage(tracker: Tracker, layers: [Layer], count: Int) -> Bool {
+  (every at, square in tracker.squares { square == readings.reading(layers, count - 1, at) })
+    and fits_survey(tracker.colonies, tracker.colony_at, tracker.squares)
+    and lives_on_its_ground(tracker)
+    and holds_last_readings(tracker, layers, count)
+}
+
+// All that holds of one step, which takes the tracker `was` through this survey to `next`.
+spec fn is_true_step(was: Tracker, next: Tracker, site: Site, survey: Int) -> Bool {
+  0 <= survey < site.layers.size
+    and next.squares == site.layers[survey].squares
+    and is_true_stage(was, site.layers, survey)
+    and is_true_stage(next, site.layers, survey + 1)
+    and is_true_ground(was, next.view(), site.frame.width)
+    and next.colonies.size >= was.colonies.size
+    and (every index, colony in next.colonies {
+      is_updated(was, next.view(), site.layers[..survey], index, colony)
+    })
+    and finds_new_colonies(was, next.view(), next.colonies)
+}
+
+// The stages start with no colonies, and take a true step for each survey that they reach.
+spec fn is_true_run(stages: [Tracker], site: Site) -> Bool {
+  0 < stages.size <= site.layers.size + 1
+    and stages[0].colonies.is_empty()
+    and (every holder in stages[0].colony_at { holder is none })
+    and every survey in 0..stages.size - 1 {
+      is_true_step(stages[survey], stages[survey + 1], site, survey)
+    }
+}
+
+// The tracker as it starts, and then after each survey so far. Only a true run is a Run, so a lemma
+// that takes one needn't require that.
+spec data Run { site: Site, stages: List<Tracker> } where is_true_run(stages, site)
+
+// The run has gone through the first `count` surveys of this site.
+spec fn is_run_of(run: Run, site: Site, count: Int) -> Bool {
+  identical(run.site, site) and run.stages.size == count + 1
 }

@@ -27,49 +27,25 @@ pub spec fn never_settles_or_dies(colony: Colony) -> Bool {
   }
 }
 
-proof fn silt_settles_and_kills_nothing(
-  was: Tracker,
-  next: Tracker,
-  layers: [Layer],
-  survey: Size,
-  before: [Square],
-  width: Size,
-) {
-  require survey < layers.size, readings.never_change(layers)
-  require is_true_step(was, next, survey, before, layers[survey].squares, width)
-  require holds_last_readings(was, layers, survey), lives_on_its_ground(was)
+proof fn silt_settles_and_kills_nothing(was: Tracker, next: Tracker, site: Site, survey: Size) {
+  require is_true_step(was, next, site, survey), reads_the_same(was, next)
   require every colony in was.colonies { never_settles_or_dies(colony) }
   claim every colony in next.colonies { never_settles_or_dies(colony) }
+}
 
-  prove every at, square in layers[survey].squares {
+// Each square that the survey reads is as it was last read, if it ever was.
+spec fn reads_the_same(was: Tracker, next: Tracker) -> Bool {
+  was.last_read.size == next.squares.size and every at, square in next.squares {
     square is :unreadable or was.last_read[at] is :unreadable or was.last_read[at] == square
   }
 }
 
-proof fn whole_run_keeps_the_rules(
-  stages: [Tracker],
-  layers: [Layer],
-  width: Size,
-  unseen: [Square],
-  count: Size,
-) {
-  require is_true_run(stages, layers, width, unseen), count <= layers.size
-  require every done, stage in stages { holds_last_readings(stage, layers, done) }
+proof fn run_is_unbroken(run: Run, count: Size) {
+  require count < run.stages.size
   decreases count
-  claim every colony in stages[count].colonies { is_unbroken(colony, count) }
-  claim if readings.never_change(layers) {
-    every colony in stages[count].colonies { never_settles_or_dies(colony) }
-  }
+  claim every colony in run.stages[count].colonies { is_unbroken(colony, count) }
 
-  if count > 0 {
-    survey = count - 1
-    before = if survey == 0 { unseen } else { layers[survey - 1].squares }
-    (was, next) = (stages[survey], stages[count])
-    whole_run_keeps_the_rules(stages, layers, width, unseen, survey)
-    if readings.never_change(layers) {
-      silt_settles_and_kills_nothing(was, next, layers, survey, before, width)
-    }
-  }
+  if count > 0 { run_is_unbroken(run, count - 1) }
 }
 
 pub spec fn never_gains_or_loses(colony: Colony) -> Bool {
@@ -81,71 +57,43 @@ pub spec fn never_gains_or_loses(colony: Colony) -> Bool {
   }
 }
 
-proof fn same_readings_are_no_change(
-  was: Tracker,
-  next: Tracker,
-  earlier: [Layer],
-  before: [Square],
-  after: [Square],
-  width: Size,
-) {
-  require is_true_step(was, next, earlier.size, before, after, width)
-  require has_true_silt(was, next, earlier, before, after), remembers(was, before)
-  require every at, square in after {
-    square is :unreadable or was.last_read[at] is :unreadable or was.last_read[at] == square
-  }
-
+proof fn silt_gains_and_loses_nothing(was: Tracker, next: Tracker, site: Site, survey: Size) {
+  require is_true_step(was, next, site, survey), reads_the_same(was, next)
   require every colony in was.colonies { never_gains_or_loses(colony) }
   claim every colony in next.colonies { never_gains_or_loses(colony) }
 
-  last = View { squares: was.last_read, colony_at: was.colony_at }
-  now = View { squares: after, colony_at: next.colony_at }
+  (last, now) = (was.last_view(), next.view())
+  prove remembers(was)
   prove every index in 0..next.colonies.size {
-    tally.count_late(now, last, before, index, after.size) == 0
+    tally.count_late(now, last, was.squares, index, now.squares.size) == 0
   }
 
   prove every index in 0..next.colonies.size {
-    tally.count_late(last, now, before, index, after.size) == 0
+    tally.count_late(last, now, was.squares, index, now.squares.size) == 0
   }
 
   prove every index, colony in next.colonies { never_gains_or_loses(colony) } by {
-    prove is_updated(
-      was,
-      View { squares: before, colony_at: was.colony_at },
-      now,
-      earlier.size,
-      index,
-      colony,
-    )
+    prove is_updated(was, now, site.layers[..survey], index, colony)
+    if index >= was.colonies.size or not was.colonies[index].has_ended() {
+      entry = colony.entries[colony.entries.size - 1]
+      prove entry.tally.gained == 0
+      prove entry.tally.lost == 0
+      prove entry.silt.late_gain == 0 and entry.silt.late_loss == 0
+    }
   }
 }
 
-proof fn silt_gains_and_loses_nothing(
-  stages: [Tracker],
-  layers: [Layer],
-  width: Size,
-  unseen: [Square],
-  count: Size,
-) {
-  require is_true_run(stages, layers, width, unseen), count <= layers.size
-  require every square in unseen { square is :unreadable }
-  require every done, stage in stages { holds_last_readings(stage, layers, done) }
-  require keeps_true_silt(stages, layers, unseen, layers.size), readings.never_change(layers)
+proof fn run_shows_no_change(run: Run, count: Size) {
+  require count < run.stages.size, readings.never_change(run.site.layers)
   decreases count
-  claim every colony in stages[count].colonies { never_gains_or_loses(colony) }
+  claim every colony in run.stages[count].colonies { never_settles_or_dies(colony) }
+  claim every colony in run.stages[count].colonies { never_gains_or_loses(colony) }
 
   if count > 0 {
-    survey = count - 1
-    before = if survey == 0 { unseen } else { layers[survey - 1].squares }
-    silt_gains_and_loses_nothing(stages, layers, width, unseen, survey)
-    same_readings_are_no_change(
-      stages[survey],
-      stages[count],
-      layers[..survey],
-      before,
-      layers[survey].squares,
-      width,
-    )
+    (was, next) = (run.stages[count - 1], run.stages[count])
+    run_shows_no_change(run, count - 1)
+    silt_settles_and_kills_nothing(was, next, run.site, count - 1)
+    silt_gains_and_loses_nothing(was, next, run.site, count - 1)
   }
 }
 
@@ -160,15 +108,14 @@ pub spec fn passes_line(entry: Entry, member: Int, next: Int) -> Bool {
 // with a member that's out of sight.
 pub proof fn lines_follow_the_ground(
   was: Tracker,
-  before: View,
   now: View,
-  survey: Size,
+  earlier: [Layer],
   member: Size,
   colony: Colony,
   next: Size,
 ) {
   require member < was.colonies.size, not was.colonies[member].has_ended()
-  require is_updated(was, before, now, survey, member, colony)
+  require is_updated(was, now, earlier, member, colony)
   claim colony.entries.last() is some(entry)
     and passes_line(entry, member, next)
       == (is_linked(was, now, member, next) or (next == member and entry.status is :out_of_sight))

@@ -42,6 +42,12 @@ spec fn is_view_of(squares: [Square], reef: [Square]) -> Bool {
     and every at, square in squares { square is :unreadable or square == reef[at] }
 }
 
+// Every survey of the site is of the body's reef.
+spec fn is_on(body: Body, site: Site) -> Bool {
+  body.width == site.frame.width
+    and every layer in site.layers { is_view_of(layer.squares, body.reef) }
+}
+
 spec fn is_seen_whole(body: Body, squares: [Square]) -> Bool {
   body.has.size == squares.size and every at, square in squares {
     if body.has[at] { square is not :unreadable }
@@ -69,34 +75,26 @@ spec fn is_undisturbed(was: Tracker, next: Tracker, survey: Int, colony: Size) -
 
 // A colony that was seen whole in the survey at `whole` has just its own ground in each `survey`
 // from then on. It keeps its name, and never splits or merges afterwards. `follow` claims that its
-// histories come from such a run of stages.
-pub proof fn silt_disturbs_no_whole_colony(
-  stages: [Tracker],
-  layers: [Layer],
-  unseen: [Square],
-  body: Body,
-  whole: Size,
-  survey: Size,
-) {
-  require is_true_run(stages, layers, body.width, unseen), is_real_colony(body)
-  require every layer in layers { is_view_of(layer.squares, body.reef) }
-  require whole <= survey < layers.size, is_seen_whole(body, layers[whole].squares)
+// histories come from such a run.
+pub proof fn silt_disturbs_no_whole_colony(run: Run, body: Body, whole: Size, survey: Size) {
+  require is_real_colony(body), is_on(body, run.site)
+  require whole <= survey < run.stages.size - 1, is_seen_whole(body, run.site.layers[whole].squares)
   decreases survey
-  claim stages[whole + 1].colony_at.get(body.spot) is some(some(colony))
-    and holds_just(stages[survey + 1], colony, body)
-    and (survey == whole or is_undisturbed(stages[survey], stages[survey + 1], survey, colony))
+  claim run.stages[whole + 1].colony_at.get(body.spot) is some(some(colony))
+    and holds_just(run.stages[survey + 1], colony, body)
+    and (survey == whole
+      or is_undisturbed(run.stages[survey], run.stages[survey + 1], survey, colony))
 
-  (was, next, after) = (stages[survey], stages[survey + 1], layers[survey].squares)
-  before = if survey == 0 { unseen } else { layers[survey - 1].squares }
-  now = View { squares: after, colony_at: next.colony_at }
-  no_colony_ever_crosses_the_edge(stages, layers, unseen, body, survey + 1)
+  (was, next) = (run.stages[survey], run.stages[survey + 1])
+  now = next.view()
+  no_colony_ever_crosses_the_edge(run, body, survey + 1)
   if survey == whole {
     steps_unite_the_body(was, now, body)
   } else {
-    silt_disturbs_no_whole_colony(stages, layers, unseen, body, whole, survey - 1)
-    if stages[whole + 1].colony_at.get(body.spot) is some(some(colony)) {
+    silt_disturbs_no_whole_colony(run, body, whole, survey - 1)
+    if run.stages[whole + 1].colony_at.get(body.spot) is some(some(colony)) {
       body_stays_with_its_colony(was, next, now, body, colony)
-      same_ground_is_undisturbed(was, next, survey, before, after, body, colony)
+      same_ground_is_undisturbed(was, next, run.site, survey, body, colony)
     }
   }
 }
@@ -125,22 +123,16 @@ proof fn no_colony_crosses_the_edge(was: Tracker, next: Tracker, now: View, body
   prove parts_no_step(body.has, was, now.squares, body.width)
 }
 
-proof fn no_colony_ever_crosses_the_edge(
-  stages: [Tracker],
-  layers: [Layer],
-  unseen: [Square],
-  body: Body,
-  count: Size,
-) {
-  require is_true_run(stages, layers, body.width, unseen), count <= layers.size, is_closed(body)
-  require every layer in layers { is_view_of(layer.squares, body.reef) }
+proof fn no_colony_ever_crosses_the_edge(run: Run, body: Body, count: Size) {
+  require count < run.stages.size, is_closed(body), is_on(body, run.site)
   decreases count
-  claim keeps_to_one_side(stages[count].colony_at, body) and has_known_holders(stages[count])
+  claim keeps_to_one_side(run.stages[count].colony_at, body)
+    and has_known_holders(run.stages[count])
 
   if count > 0 {
-    no_colony_ever_crosses_the_edge(stages, layers, unseen, body, count - 1)
-    now = View { squares: layers[count - 1].squares, colony_at: stages[count].colony_at }
-    no_colony_crosses_the_edge(stages[count - 1], stages[count], now, body)
+    no_colony_ever_crosses_the_edge(run, body, count - 1)
+    now = run.stages[count].view()
+    no_colony_crosses_the_edge(run.stages[count - 1], run.stages[count], now, body)
   }
 }
 
@@ -187,13 +179,12 @@ proof fn body_stays_with_its_colony(
 proof fn same_ground_is_undisturbed(
   was: Tracker,
   next: Tracker,
-  survey: Int,
-  before: [Square],
-  after: [Square],
+  site: Site,
+  survey: Size,
   body: Body,
   colony: Size,
 ) {
-  require is_true_step(was, next, survey, before, after, body.width), lives_on_its_ground(was)
+  require is_true_step(was, next, site, survey)
   require is_real_colony(body), holds_just(was, colony, body), next.colony_at.size == body.has.size
   require every at, holder in next.colony_at { (holder == colony) == body.has[at] }
   claim holds_just(next, colony, body) and is_undisturbed(was, next, survey, colony)

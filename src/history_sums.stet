@@ -30,39 +30,20 @@ spec fn adds_up_to(colony: Colony, index: Int, view: View) -> Bool {
     and (colony.has_ended() or ground_size(entry) == tally.count_ground(view, index))
 }
 
-proof fn entry_adds_up(
-  was: Tracker,
-  next: Tracker,
-  earlier: [Layer],
-  before: [Square],
-  after: [Square],
-  width: Size,
-  index: Size,
-) {
-  require is_true_step(was, next, earlier.size, before, after, width)
-  require has_true_silt(was, next, earlier, before, after), remembers(was, before)
-  require every at, square in was.last_read {
-    if square is :unreadable {
-      was.colony_at[at] is none and not readings.has_reading_since(earlier, 0, at)
-    }
-  }
-
-  require index < next.colonies.size
-
-  spec old_view = View { squares: before, colony_at: was.colony_at }
-  spec now = View { squares: after, colony_at: next.colony_at }
-
+proof fn entry_adds_up(was: Tracker, next: Tracker, site: Site, survey: Size, index: Size) {
+  require is_true_step(was, next, site, survey), index < next.colonies.size
   require if was.colonies.get(index) is some(colony) {
-    is_unbroken(colony, earlier.size) and adds_up_to(colony, index, old_view)
+    is_unbroken(colony, survey) and adds_up_to(colony, index, was.view())
   }
 
-  claim adds_up_to(next.colonies[index], index, now)
+  claim adds_up_to(next.colonies[index], index, next.view())
 
-  colony = next.colonies[index]
-  last = View { squares: was.last_read, colony_at: was.colony_at }
+  (colony, now) = (next.colonies[index], next.view())
+  prove remembers(was)
+  unread_squares_have_no_reading(was, site.layers, survey)
   if index >= was.colonies.size or not was.colonies[index].has_ended() {
     entry = colony.entries[colony.entries.size - 1]
-    prove is_updated(was, old_view, now, earlier.size, index, colony)
+    prove is_updated(was, now, site.layers[..survey], index, colony)
     prove ground_size(entry) == tally.count_ground(now, index)
     if entry.ties.is_empty() {
       prove every other: Size {
@@ -74,7 +55,13 @@ proof fn entry_adds_up(
       if index >= was.colonies.size {
         prove entry.silt.unseen == 0
       } else if entry.silt.uncovered == 0 {
-        tally.ground_changes_by_gains_and_losses(last, old_view, now, index, after.size)
+        tally.ground_changes_by_gains_and_losses(
+          was.last_view(),
+          was.view(),
+          now,
+          index,
+          now.squares.size,
+        )
       }
     }
   }
@@ -89,37 +76,19 @@ proof fn unread_squares_have_no_reading(was: Tracker, layers: [Layer], count: Si
   }
 }
 
-proof fn whole_run_adds_up(
-  stages: [Tracker],
-  layers: [Layer],
-  width: Size,
-  unseen: [Square],
-  count: Size,
-) {
-  require is_true_run(stages, layers, width, unseen), 0 < count <= layers.size
-  require every square in unseen { square is :unreadable }
-  require every done, stage in stages { holds_last_readings(stage, layers, done) }
-  require keeps_true_silt(stages, layers, unseen, layers.size)
+proof fn run_adds_up(run: Run, count: Size) {
+  require count < run.stages.size
   decreases count
 
-  spec now = View { squares: layers[count - 1].squares, colony_at: stages[count].colony_at }
-  claim every index, colony in stages[count].colonies { adds_up_to(colony, index, now) }
+  spec stage = run.stages[count]
+  claim every index, colony in stage.colonies { adds_up_to(colony, index, stage.view()) }
 
-  survey = count - 1
-  before = if survey == 0 { unseen } else { layers[survey - 1].squares }
-  if survey > 0 { whole_run_adds_up(stages, layers, width, unseen, survey) }
-  whole_run_keeps_the_rules(stages, layers, width, unseen, survey)
-  unread_squares_have_no_reading(stages[survey], layers, survey)
-  prove every index, colony in stages[count].colonies { adds_up_to(colony, index, now) } by {
-    entry_adds_up(
-      stages[survey],
-      stages[count],
-      layers[..survey],
-      before,
-      layers[survey].squares,
-      width,
-      index,
-    )
+  if count > 0 {
+    run_adds_up(run, count - 1)
+    run_is_unbroken(run, count - 1)
+    prove every index, colony in stage.colonies { adds_up_to(colony, index, stage.view()) } by {
+      entry_adds_up(run.stages[count - 1], stage, run.site, count - 1, index)
+    }
   }
 }
 
@@ -184,59 +153,52 @@ proof fn shares_add_up(
 proof fn figure_is_its_share(
   was: Tracker,
   next: Tracker,
-  layers: [Layer],
+  site: Site,
   survey: Size,
-  before: [Square],
-  width: Size,
   kind: Kind,
   is_gain: Bool,
   index: Size,
 ) {
-  require survey < layers.size, index < next.colonies.size
-  require is_true_step(was, next, survey, before, layers[survey].squares, width)
-  require has_true_silt(was, next, layers[..survey], before, layers[survey].squares)
-  require holds_last_readings(was, layers, survey), is_unbroken(next.colonies[index], survey + 1)
+  require is_true_step(was, next, site, survey), index < next.colonies.size
+  require is_unbroken(next.colonies[index], survey + 1)
   require index >= was.colonies.size or is_unbroken(was.colonies[index], survey)
-  require every at, square in before { square == readings.reading(layers, survey - 1, at) }
 
   spec colony_at = if is_gain { next.colony_at } else { was.colony_at }
   claim late_figure(next.colonies[index], kind, survey, is_gain)
     == range_list(0, colony_at.size).count(at => {
       colony_at[at] is some(holder)
         and holder == index
-        and is_late(layers, kind, survey, is_gain, at)
+        and is_late(site.layers, kind, survey, is_gain, at)
     })
 
   colony = next.colonies[index]
-  now = View { squares: layers[survey].squares, colony_at: next.colony_at }
-  prove is_updated(
-    was,
-    View { squares: before, colony_at: was.colony_at },
-    now,
-    survey,
-    index,
-    colony,
-  )
+  prove is_updated(was, next.view(), site.layers[..survey], index, colony)
   if index < was.colonies.size and was.colonies[index].has_ended() {
     prove entry_of(colony, survey) is none
     prove not holds_ground(colony_at, index)
   } else {
     prove entry_of(colony, survey) == colony.entries.last()
+    (last, now, area) = (was.last_view(), next.view(), next.squares.size)
+    late = if is_gain {
+      tally.count_late(now, last, was.squares, index, area)
+    } else {
+      tally.count_late(last, now, was.squares, index, area)
+    }
+
+    prove late_figure(colony, kind, survey, is_gain) == if colony.kind == kind { late } else { 0 }
   }
 }
 
 proof fn old_figures_stay(
   was: Tracker,
   next: Tracker,
+  site: Site,
   newest: Size,
-  before: [Square],
-  after: [Square],
-  width: Size,
   kind: Kind,
   survey: Size,
   is_gain: Bool,
 ) {
-  require is_true_step(was, next, newest, before, after, width), survey < newest
+  require is_true_step(was, next, site, newest), survey < newest
   require every colony in was.colonies { is_unbroken(colony, newest) }
   claim next.colonies.sum(colony => late_figure(colony, kind, survey, is_gain))
     == was.colonies.sum(colony => late_figure(colony, kind, survey, is_gain))
@@ -254,57 +216,36 @@ proof fn old_figures_stay(
     == was.colonies.sum(colony => late_figure(colony, kind, survey, is_gain))
 }
 
-proof fn whole_run_tells_late(
-  stages: [Tracker],
-  layers: [Layer],
-  width: Size,
-  unseen: [Square],
-  count: Size,
-  kind: Kind,
-  survey: Size,
-  is_gain: Bool,
-) {
-  require is_true_run(stages, layers, width, unseen), survey < count <= layers.size
-  require every square in unseen { square is :unreadable }
-  require every done, stage in stages { holds_last_readings(stage, layers, done) }
-  require keeps_true_silt(stages, layers, unseen, layers.size)
+proof fn run_tells_late(run: Run, count: Size, kind: Kind, survey: Size, is_gain: Bool) {
+  require survey < count < run.stages.size
   decreases count
+
+  spec site = run.site
   claim tells_late(
-    stages[count].colonies,
-    layers,
-    layers[survey].squares.size,
+    run.stages[count].colonies,
+    site.layers,
+    site.layers[survey].squares.size,
     kind,
     survey,
     is_gain,
   )
 
   newest = count - 1
-  before = if newest == 0 { unseen } else { layers[newest - 1].squares }
-  (was, next) = (stages[newest], stages[count])
-  whole_run_keeps_the_rules(stages, layers, width, unseen, newest)
+  (was, next) = (run.stages[newest], run.stages[count])
+  run_is_unbroken(run, newest)
   if survey < newest {
-    whole_run_tells_late(stages, layers, width, unseen, newest, kind, survey, is_gain)
-    old_figures_stay(
-      was,
-      next,
-      newest,
-      before,
-      layers[newest].squares,
-      width,
-      kind,
-      survey,
-      is_gain,
-    )
+    run_tells_late(run, newest, kind, survey, is_gain)
+    old_figures_stay(was, next, site, newest, kind, survey, is_gain)
   } else {
     colony_at = if is_gain { next.colony_at } else { was.colony_at }
     prove every index, colony in next.colonies {
       late_figure(colony, kind, survey, is_gain) == range_list(0, colony_at.size).count(at => {
         colony_at[at] is some(holder)
           and holder == index
-          and is_late(layers, kind, survey, is_gain, at)
+          and is_late(site.layers, kind, survey, is_gain, at)
       })
     } by {
-      figure_is_its_share(was, next, layers, survey, before, width, kind, is_gain, index)
+      figure_is_its_share(was, next, site, survey, kind, is_gain, index)
     }
 
     shares_add_up(
@@ -312,10 +253,10 @@ proof fn whole_run_tells_late(
       colony_at,
       next.colonies.size,
       colony => late_figure(colony, kind, survey, is_gain),
-      at => is_late(layers, kind, survey, is_gain, at),
+      at => is_late(site.layers, kind, survey, is_gain, at),
     )
     prove every at, holder in colony_at {
-      if is_late(layers, kind, survey, is_gain, at) {
+      if is_late(site.layers, kind, survey, is_gain, at) {
         holder is some(index) and index < next.colonies.size
       }
     }
