@@ -46,19 +46,26 @@ fn Colony.has_ended(self) -> Bool {
   @entries.last() is some(entry) and entry.status is :absorbed | :disappeared
 }
 
-// A colony is known by its index in `colonies`. `colony_at` has the colony that was on each square
-// when that square was last readable, which is how one is found again after it was out of sight.
-// `last_read` has what the square showed then, and `squares` what it showed in the latest survey.
+// What's known after the surveys so far. A colony is known by its index in `colonies`.
 type Tracker {
   colonies: List<Colony> = [],
   last_number: Map<Kind, Size> = Map(),
-  colony_at: List<Size?>,
-  last_read: List<Square>,
+
+  // The colonies that haven't ended. Most have in a long series, so it's slow to visit them all.
+  living: List<Size> = [],
+
+  // What each square showed in the latest survey.
   squares: List<Square>,
+
+  // What each square showed when it was last readable, and the colony whose ground it is. That's
+  // how one is found again after it was out of sight.
+  last_read: List<Square>,
+  colony_at: List<Size?>,
 }
   claim @last_read.size == @colony_at.size and @squares.size == @colony_at.size
   claim have_own_names(@colonies)
   claim every colony in @colonies { colony.number <= (@last_number.get(colony.kind) else 0) }
+  claim lists_living(@living, @colonies)
 
 // Before the first survey, every square counts as unreadable.
 fn Tracker.new(area: Size) -> Tracker {
@@ -115,6 +122,7 @@ fn Tracker.name_groups(edit self, later: Grouping, succession: Succession) -> Li
     edit number = @last_number.get_or_insert(group.kind, 0)
     number += 1
     named.push(@colonies.size)
+    @living.push(@colonies.size)
     @colonies.push(Colony { kind: group.kind, number, first: group.first })
   }
 
@@ -193,19 +201,18 @@ fn Tracker.hand_over(edit self, squares: [Square], width: Size) -> Handover {
 
 // Every link that didn't carry a name is part of a split or a merge. Returns each colony's ties.
 fn find_ties(
-  found: [Link],
-  succession: Succession,
-  named: [Size],
+  handover: Handover,
   take before: HiddenJoins,
   take after: HiddenJoins,
   was: ProofOnly<Tracker>,
   now: ProofOnly<View>,
 ) -> Map<Size, List<Tie>> {
-  proved require are_the_links(found, named, was, now)
-  proved require tells_survivors(found, succession, named, was, now)
+  proved require are_the_links(handover.found, handover.named, was, now)
+  proved require tells_survivors(handover.found, handover.succession, handover.named, was, now)
   claim every colony: Size { are_true_ties(was, now, colony, ties_of(result, colony)) }
   claim every _, list in result { not list.is_empty() }
 
+  Handover { found, succession, named, .. } = handover
   var ties = Map<Size, List<Tie>>()
   for done, link in found {
     invariant tells_links(ties, found[..done], named, was, now)
@@ -233,58 +240,95 @@ fn find_ties(
   ties
 }
 
-fn in_order(ties: [Tie]) -> List<Tie> { ties.sorted_by(tie => (tie.other, Int(tie.relation))) }
+// What one survey shows of each colony.
+data Findings { survey: Size, tallies: List<Tally>, silts: List<Silt>, ties: Map<Size, List<Tie>> }
 
-// Returns whether each colony has any squares.
-fn find_holders(colony_at: [Size?], colony_count: Size) -> List<Bool> {
-  claim result.size == colony_count
-  claim every colony, has_ground in result { has_ground == holds_ground(colony_at, colony) }
+// Compares the ground that each colony had with what it has after the handover.
+fn Tracker.examine(
+  self,
+  site: Site,
+  survey: Size,
+  handover: Handover,
+  was: ProofOnly<Tracker>,
+) -> Findings {
+  require survey < site.layers.size
+  proved require is_true_handover(handover, was, site.layers[survey].squares, site.frame.width)
 
-  var has_ground = List.filled(colony_count, false)
-  for holder in colony_at {
-    if holder is some(colony) { has_ground[colony] = true }
+  spec after = View { squares: site.layers[survey].squares, colony_at: handover.colony_at }
+  claim has_true_counts(result, self, after, site.layers[..survey])
+  claim every colony: Size {
+    are_true_ties(was, after, colony, ties_of(result.ties, colony))
   }
 
-  has_ground
+  earlier = site.layers[..survey]
+  layer = site.layers[survey]
+  kinds = @kinds()
+  before = View { squares: @squares, colony_at: @colony_at }
+  last = View { squares: @last_read, colony_at: @colony_at }
+  now = View { squares: layer.squares, colony_at: handover.colony_at }
+
+  // Only the part of the frame that's mapped so far can join anything, or a later map would change
+  // this survey's entries.
+  ties = find_ties(
+    handover,
+    HiddenJoins(before.squares, before, now, site.frame, layer.mapped, kinds),
+    HiddenJoins(now.squares, before, now, site.frame, layer.mapped, kinds),
+    was,
+    proof_only(now),
+  )
+  tallies = tally.by_colony(before, now, @colonies.size)
+  silts = tally.under_silt(earlier, last, @squares, now, @colonies.size, colony => {
+    @colonies[colony].entries.first()?.survey else survey
+  })
+
+  Findings { survey, tallies, silts, ties }
 }
 
-// Returns whether each colony has a square with no last reading.
-fn find_unread(colony_at: [Size?], last_read: [Square], colony_count: Size) -> List<Bool> {
-  require colony_at.size == last_read.size
-  claim result.size == colony_count
-  claim every colony, has_unread in result {
-    has_unread == holds_unread(colony_at, last_read, colony)
-  }
-
-  var has_unread = List.filled(colony_count, false)
-  for at, holder in colony_at {
-    if holder is some(colony) and last_read[at] is :unreadable { has_unread[colony] = true }
-  }
-
-  has_unread
-}
-
-// `has_ground` says whether the colony still has any squares, seen or remembered, and `has_unread`
-// whether any of them had never been read before.
-fn status_of(
-  is_new: Bool,
-  counts: Tally,
-  has_ties: Bool,
-  has_ground: Bool,
-  has_unread: Bool,
-) -> Status {
+fn status_of(is_new: Bool, counts: Tally, silt: Silt, has_ties: Bool) -> Status {
   if is_new {
     if has_ties { return :broke_away }
-    if has_unread { :first_seen } else if counts.revealed > 0 { :settled_unseen } else { :settled }
+
+    // Each square that it has revealed is a late gain, unless it had never been read.
+    if counts.revealed > silt.late_gain { return :first_seen }
+    if counts.revealed > 0 { :settled_unseen } else { :settled }
   } else if counts.size > 0 {
     :present
   } else if has_ties {
     :absorbed
-  } else if has_ground {
+  } else if silt.unseen > 0 {
     :out_of_sight
   } else {
     :disappeared
   }
+}
+
+fn in_order(ties: [Tie]) -> List<Tie> { ties.sorted_by(tie => (tie.other, Int(tie.relation))) }
+
+fn Findings.entry(self, colony: Size, is_new: Bool) -> Entry {
+  claim is_written_from(result, self, colony, is_new)
+
+  (counts, silt) = (@tallies[colony], @silts[colony])
+  ties = if @ties.get(colony) is some(list) { in_order(list) } else { [] }
+  status = status_of(is_new, counts, silt, has_ties: not ties.is_empty())
+  Entry { survey: @survey, status, tally: counts, silt, ties }
+}
+
+// Gives each living colony its entry, which may be its last.
+fn Tracker.write_entries(edit self, findings: Findings) {
+  claim @colonies.size == old @colonies.size
+  claim every index, colony in @colonies {
+    gets_entry((old @colonies)[index], colony, findings, index)
+  }
+
+  spec known = @colonies
+  for done, index in @living {
+    invariant are_written(known, @colonies, findings, @living[..done])
+
+    edit entries = @colonies[index].entries
+    entries.push(findings.entry(index, is_new: entries.is_empty()))
+  }
+
+  @living.retain(index => not @colonies[index].has_ended())
 }
 
 // Moves on to the next survey.
@@ -301,64 +345,23 @@ fn Tracker.advance(edit self, site: Site, survey: Size) {
   }
 
   spec was = self
-  (earlier, after) = (site.layers[..survey], site.layers[survey].squares[..])
-  (frame, mapped) = (site.frame, site.layers[survey].mapped)
-  Handover { found, succession, named, colony_at } = @hand_over(after, frame.width)
-  before = @squares[..]
-  old_view = View { squares: before, colony_at: @colony_at }
-  new_view = View { squares: after, colony_at }
-  kinds = @kinds()
-  ties = find_ties(
-    found,
-    succession,
-    named,
-    HiddenJoins(before, old_view, new_view, frame, mapped, kinds),
-    HiddenJoins(after, old_view, new_view, frame, mapped, kinds),
-    proof_only(was),
-    proof_only(new_view),
-  )
-  tallies = tally.by_colony(old_view, new_view, @colonies.size)
-  last_view = View { squares: @last_read, colony_at: @colony_at }
-  silts = tally.under_silt(earlier, last_view, before, new_view, @colonies.size, colony => {
-    @colonies[colony].entries.first()?.survey else survey
-  })
+  squares = site.layers[survey].squares
+  handover = @hand_over(squares, site.frame.width)
+  findings = @examine(site, survey, handover, proof_only(was))
+  spec named = self
+  @colony_at = take handover.colony_at
+  @squares.copy_from(squares)
+  readings.update(edit @last_read, squares)
 
-  had_ground = find_holders(@colony_at, @colonies.size)
-  has_ground = find_holders(colony_at, @colonies.size)
-  has_unread = find_unread(colony_at, @last_read, @colonies.size)
-  proof ended_colonies_stay_away(was, new_view)
-  spec all_named = @colonies
-  for index, edit colony in @colonies {
-    invariant @colonies.size == all_named.size
-    invariant every other in index..@colonies.size { @colonies[other] == all_named[other] }
-    invariant every done in 0..index {
-      is_updated(was, new_view, earlier, done, @colonies[done])
-        and @colonies[done].has_ended() != has_ground[done]
-    }
+  // This comes last so that the entries can reuse the handover's memory.
+  @write_entries(findings)
 
-    // It has ended. Most have in a long series, and it's slow to look in each one's entries.
-    if not had_ground[index] and not has_ground[index] { continue }
-    status = status_of(
-      colony.entries.is_empty(),
-      tallies[index],
-      ties.has(index),
-      has_ground[index],
-      has_unread[index],
-    )
-    own_ties = if ties.get(index) is some(list) { in_order(list) } else { [] }
-    proof totals_settle_status(was, new_view, all_named, index, tallies[index], own_ties, status)
-    colony.entries.push(Entry {
-      survey,
-      status,
-      tally: tallies[index],
-      silt: silts[index],
-      ties: own_ties,
-    })
+  prove every index, colony in @colonies {
+    is_updated(was, @view(), site.layers[..survey], index, colony)
+      and colony.has_ended() != holds_ground(@colony_at, index)
+  } by {
+    findings_update_colony(was, named, @view(), site.layers[..survey], findings, index, colony)
   }
-
-  @colony_at = colony_at
-  readings.update(edit @last_read, after)
-  @squares = copy after
 }
 
 // Returns the colonies in the order that they were found.

@@ -2,6 +2,13 @@
 // history_rules.stet.
 part of history
 
+// `living` has each colony that hasn't ended, once, and no other.
+spec fn lists_living(living: [Size], colonies: [Colony]) -> Bool {
+  living.all_distinct(index => index)
+    and (every index in living { index < colonies.size })
+    and every index, colony in colonies { living.has(index) != colony.has_ended() }
+}
+
 // `found` has the links from the tracker's colonies to the groups, and `succession` passes names
 // along them.
 spec fn are_matched(
@@ -190,9 +197,68 @@ spec fn remembers(tracker: Tracker) -> Bool {
     }
 }
 
-// The colony has a square with no last reading.
-spec fn holds_unread(colony_at: [Size?], last_read: [Square], colony: Size) -> Bool {
-  any at, holder in colony_at { holder == colony and last_read.get(at) is some(:unreadable) }
+// The findings count the squares of each of the tracker's colonies, in the survey that follows the
+// `earlier` ones.
+spec fn has_true_counts(findings: Findings, tracker: Tracker, now: View, earlier: [Layer]) -> Bool {
+  (last, area) = (tracker.last_view(), now.squares.size)
+  findings.survey == earlier.size
+    and findings.tallies.size == tracker.colonies.size
+    and findings.silts.size == tracker.colonies.size
+    and every index, colony in tracker.colonies {
+      (silt, start) = (findings.silts[index], colony.entries.first()?.survey else earlier.size)
+      tally.is_exact(findings.tallies[index], tracker.view(), now, index, area)
+        and tally.is_true_silt(silt, earlier, last, tracker.squares, now, index, start, area)
+    }
+}
+
+spec fn is_written_from(entry: Entry, findings: Findings, colony: Size, is_new: Bool) -> Bool {
+  entry.survey == findings.survey
+    and findings.tallies.get(colony) == entry.tally
+    and findings.silts.get(colony) == entry.silt
+    and is_permutation(entry.ties, ties_of(findings.ties, colony))
+    and entry.status == status_of(is_new, entry.tally, entry.silt, not entry.ties.is_empty())
+}
+
+// The only change from `known` is one more entry, unless it had ended.
+spec fn gets_entry(known: Colony, colony: Colony, findings: Findings, index: Size) -> Bool {
+  if known.has_ended() { return colony == known }
+  (colony.kind, colony.number, colony.first) == (known.kind, known.number, known.first)
+    and colony.entries.last() is some(entry)
+    and colony.entries == known.entries + [entry]
+    and is_written_from(entry, findings, index, known.entries.is_empty())
+}
+
+// The colonies that are `done` have their entries, and the rest are as they were.
+spec fn are_written(known: [Colony], colonies: [Colony], findings: Findings, done: [Size]) -> Bool {
+  colonies.size == known.size and every index, colony in colonies {
+    if done.has(index) {
+      gets_entry(known[index], colony, findings, index)
+    } else {
+      colony == known[index]
+    }
+  }
+}
+
+// If no square of a colony last showed its type, each that it reveals is a late gain or had never
+// been read.
+proof fn revealed_tells_what_was_read(was: Tracker, now: View, colony: Size, counts: Tally) {
+  spec area = now.squares.size
+
+  require was.squares.size == area, remembers(was)
+  require tally.is_exact(counts, was.view(), now, colony, area)
+  require every at in 0..area {
+    if shows(now, colony, at) { was.last_read[at] != now.squares[at] }
+  }
+
+  spec late_gain = tally.count_late(now, was.last_view(), was.squares, colony, area)
+  claim (counts.revealed > 0)
+    == any at in 0..area { shows(now, colony, at) and was.squares[at] is :unreadable }
+  claim (counts.revealed > late_gain)
+    == any at in 0..area { shows(now, colony, at) and was.last_read[at] is :unreadable }
+
+  prove counts.revealed
+    == late_gain + range_list(0, area)
+      .count(at => { shows(now, colony, at) and was.last_read[at] is :unreadable })
 }
 
 // `status_of` only looks at a few totals, but they're enough.
@@ -201,33 +267,36 @@ proof fn totals_settle_status(
   now: View,
   colonies: [Colony],
   colony: Size,
-  counts: Tally,
-  ties: [Tie],
-  status: Status,
+  entry: Entry,
 ) {
-  require fits_survey(was.colonies, was.colony_at, was.squares)
+  require fits_survey(was.colonies, was.colony_at, was.squares), remembers(was)
   require only_adds(was.colonies, colonies), fits_survey(colonies, now.colony_at, now.squares)
   require keeps_hidden_ground(was, now), keeps_names_by_overlap(was, now)
-  require remembers(was)
   require colony < colonies.size, colony < was.colonies.size or is_seen(now, colony)
-  require tally.is_exact(counts, was.view(), now, colony, now.squares.size)
-  require are_true_ties(was, now, colony, ties)
-  require status == status_of(
-    colony >= was.colonies.size,
-    counts,
-    ties.size > 0,
-    holds_ground(now.colony_at, colony),
-    holds_unread(now.colony_at, was.last_read, colony),
-  )
-  claim is_true_status(was, now, colony, colonies[colony].kind, status)
-  claim status.is_seen() == (counts.size > 0)
-  claim (status is :absorbed | :disappeared) != holds_ground(now.colony_at, colony)
 
-  prove (counts.size > 0) == is_seen(now, colony)
-  prove (counts.revealed > 0)
-    == any at in 0..now.squares.size { shows(now, colony, at) and was.squares[at] is :unreadable }
+  spec area = now.squares.size
+  spec is_new = colony >= was.colonies.size
 
-  prove if ties.size > 0 { comes_from_link(was, now, colony, ties[0]) }
+  require tally.is_exact(entry.tally, was.view(), now, colony, area)
+  require entry.silt.late_gain == tally.count_late(now, was.last_view(), was.squares, colony, area)
+  require entry.silt.unseen
+    == tally.count_held(now, colony, area, at => now.squares[at] is :unreadable)
+  require are_true_ties(was, now, colony, entry.ties)
+  require entry.status == status_of(is_new, entry.tally, entry.silt, not entry.ties.is_empty())
+
+  claim is_true_status(was, now, colony, colonies[colony].kind, entry.status)
+  claim entry.status.is_seen() == (entry.tally.size > 0)
+  claim (entry.status is :absorbed | :disappeared) != holds_ground(now.colony_at, colony)
+
+  prove (entry.tally.size > 0) == is_seen(now, colony)
+  prove (entry.silt.unseen > 0) == any at in 0..area {
+    now.colony_at[at] == colony and now.squares[at] is :unreadable
+  }
+
+  prove if entry.ties.size > 0 { comes_from_link(was, now, colony, entry.ties[0]) }
+  if is_new and entry.ties.is_empty() {
+    revealed_tells_what_was_read(was, now, colony, entry.tally)
+  }
 }
 
 proof fn ended_colonies_stay_away(was: Tracker, now: View) {
@@ -238,5 +307,37 @@ proof fn ended_colonies_stay_away(was: Tracker, now: View) {
 
   claim every index, colony in was.colonies {
     if colony.has_ended() { not holds_ground(now.colony_at, index) }
+  }
+}
+
+// `named` is the tracker once the survey's new colonies have been added.
+proof fn findings_update_colony(
+  was: Tracker,
+  named: Tracker,
+  now: View,
+  earlier: [Layer],
+  findings: Findings,
+  index: Size,
+  colony: Colony,
+) {
+  require fits_survey(was.colonies, was.colony_at, was.squares),
+    remembers(was),
+    lives_on_its_ground(was)
+  require named.squares == was.squares,
+    named.last_read == was.last_read,
+    named.colony_at == was.colony_at
+  require only_adds(was.colonies, named.colonies), finds_new_colonies(was, now, named.colonies)
+  require fits_survey(named.colonies, now.colony_at, now.squares)
+  require keeps_hidden_ground(was, now), keeps_names_by_overlap(was, now)
+  require has_true_counts(findings, named, now, earlier)
+  require are_true_ties(was, now, index, ties_of(findings.ties, index))
+  require index < named.colonies.size, gets_entry(named.colonies[index], colony, findings, index)
+  claim is_updated(was, now, earlier, index, colony)
+  claim colony.has_ended() != holds_ground(now.colony_at, index)
+
+  if named.colonies[index].has_ended() {
+    ended_colonies_stay_away(was, now)
+  } else {
+    totals_settle_status(was, now, named.colonies, index, colony.entries[colony.entries.size - 1])
   }
 }
