@@ -185,7 +185,7 @@ A colony's *ground* is the squares that it holds, seen or hidden.
   unreadable. No two colonies have the same letter and number.
 - Proved: each row has true counts of what was gained and lost while hidden. For each type and survey,
   they add up to the late gains and losses that are counted for the summary.
-- Proved, in [src/history_silt.stet](src/history_silt.stet): on a reef that doesn't change, a colony
+- Proved, in [src/history_unchanging.stet](src/history_unchanging.stet): on a reef that doesn't change, a colony
   that has once been seen whole keeps its name, and never splits or merges afterwards, whatever silt
   hides.
 - Partly proved: in a split or a merge, the name goes with the largest overlap. Counting the overlaps

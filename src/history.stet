@@ -1,5 +1,6 @@
-// Follows each colony through the surveys of a site.
-part history_rules, history_proofs, history_series, history_silt, history_sums
+// Follows each colony through the surveys of a site. All of the code is here, history_rules.stet
+// says what its main claims mean, and each other part proves one subject.
+part history_rules, history_step, history_continuity, history_sums, history_late, history_unchanging
 
 import ./doubt { HiddenJoins, Part }
 import ./grid { Frame, Kind, Square }

@@ -1,5 +1,6 @@
-// What the claims in history.stet say, in terms of the squares that each colony has. `was` is the
-// tracker before a survey, and `now` is that survey with the colonies put on it.
+// What the claims of `advance` and `follow` say: first of one step, then of a run of steps, and
+// then of whole histories. `was` is the tracker before a survey, and `now` is that survey with the
+// colonies put on it.
 part of history
 
 // The latest survey, with the colonies on it.
@@ -7,11 +8,6 @@ spec fn Tracker.view(self) -> View { View { squares: @squares, colony_at: @colon
 
 // The same, with each square's last reading.
 spec fn Tracker.last_view(self) -> View { View { squares: @last_read, colony_at: @colony_at } }
-
-// No name is used twice.
-spec fn have_own_names(colonies: [Colony]) -> Bool {
-  colonies.all_distinct(colony => (colony.kind, colony.number))
-}
 
 // Whether the survey shows coral of this colony on the square at `at`.
 spec fn shows(now: View, colony: Int, at: Int) -> Bool {
@@ -315,4 +311,100 @@ spec data Run { site: Site, stages: List<Tracker> } where is_true_run(stages, si
 // The run has gone through the first `count` surveys of this site.
 spec fn is_run_of(run: Run, site: Site, count: Int) -> Bool {
   identical(run.site, site) and run.stages.size == count + 1
+}
+
+// No name is used twice.
+spec fn have_own_names(colonies: [Colony]) -> Bool {
+  colonies.all_distinct(colony => (colony.kind, colony.number))
+}
+
+// In an unbroken history, this is the entry for that survey.
+pub spec fn entry_of(colony: Colony, survey: Int) -> Entry? {
+  first = try colony.entries.first()
+  colony.entries.get(survey - first.survey)
+}
+
+// The colony has an entry for each of the first `count` surveys, from its beginning until its end.
+// Only the first says that it began, and only the last can say that it ended.
+pub spec fn is_unbroken(colony: Colony, count: Int) -> Bool {
+  first = colony.entries.first() else return false
+  end = first.survey + colony.entries.size
+  (end == count or (end < count and colony.has_ended())) and every index, entry in colony.entries {
+    entry.survey == first.survey + index
+      and (entry.status is :first_seen | :settled | :settled_unseen | :broke_away) == (index == 0)
+      and (entry.status is not :absorbed | :disappeared or index == colony.entries.size - 1)
+      and entry.status.is_seen() == (entry.tally.size > 0)
+  }
+}
+
+pub spec fn net_change(entry: Entry) -> Int {
+  entry.tally.gained + entry.silt.late_gain - entry.tally.lost - entry.silt.late_loss
+}
+
+pub spec fn ground_size(entry: Entry) -> Int { entry.tally.size + entry.silt.unseen }
+
+// Apart from splits and merges, a colony begins with no hidden ground. Then its ground changes only
+// by its gains and losses, or when squares are uncovered.
+pub spec fn adds_up(entries: [Entry]) -> Bool {
+  every index, entry in entries {
+    if not entry.ties.is_empty() {
+      true
+    } else if index == 0 {
+      entry.silt.unseen == 0
+    } else {
+      entry.silt.uncovered > 0
+        or ground_size(entry) == ground_size(entries[index - 1]) + net_change(entry)
+    }
+  }
+}
+
+// A colony's `while hidden` figure in one survey, if it's of this type: its gain, or else its loss.
+pub spec fn late_figure(colony: Colony, kind: Kind, survey: Int, is_gain: Bool) -> Int {
+  entry = entry_of(colony, survey) else return 0
+  if colony.kind != kind {
+    0
+  } else if is_gain {
+    entry.silt.late_gain
+  } else {
+    entry.silt.late_loss
+  }
+}
+
+// The survey before couldn't read the square, and it has since come to show this type, or else has
+// ceased to.
+pub spec fn is_late(layers: [Layer], kind: Kind, survey: Int, is_gain: Bool, at: Int) -> Bool {
+  (last, now) = (last_reading(layers, survey, at), readings.reading(layers, survey, at))
+  (with_it, without) = if is_gain { (now, last) } else { (last, now) }
+  readings.reading(layers, survey - 1, at) is :unreadable
+    and with_it == :coral(kind)
+    and without is not :unreadable
+    and without != with_it
+}
+
+// The figures in the histories count each such square once.
+pub spec fn tells_late(
+  colonies: [Colony],
+  layers: [Layer],
+  area: Int,
+  kind: Kind,
+  survey: Int,
+  is_gain: Bool,
+) -> Bool {
+  colonies.sum(colony => late_figure(colony, kind, survey, is_gain))
+    == range_list(0, area).count(at => is_late(layers, kind, survey, is_gain, at))
+}
+
+pub spec fn never_settles_or_dies(colony: Colony) -> Bool {
+  every entry in colony.entries {
+    entry.status is not :settled | :settled_unseen | :disappeared
+  }
+}
+
+pub spec fn never_gains_or_loses(colony: Colony) -> Bool {
+  every entry in colony.entries {
+    entry.tally.gained == 0
+      and entry.tally.lost == 0
+      and entry.silt.late_gain == 0
+      and entry.silt.late_loss == 0
+  }
 }

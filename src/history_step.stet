@@ -1,5 +1,5 @@
-// The facts that history.stet's helpers pass to each other, and the lemmas that lead from those to
-// history_rules.stet.
+// Proves that `advance` takes a true step. It has the facts that history.stet's helpers pass to
+// each other, and the lemmas that lead from those to the rules.
 part of history
 
 // `living` has each colony that hasn't ended, once, and no other.

@@ -1,5 +1,59 @@
-// Proves from history_rules.stet that silt can't disturb a colony that has been seen whole.
+// Proves what silt can't do on a reef that doesn't change: first that no colony settles, dies,
+// gains or loses, and then that one which has been seen whole isn't disturbed.
 part of history
+
+// Each square that the survey reads is as it was last read, if it ever was.
+spec fn reads_the_same(was: Tracker, next: Tracker) -> Bool {
+  was.last_read.size == next.squares.size and every at, square in next.squares {
+    square is :unreadable or was.last_read[at] is :unreadable or was.last_read[at] == square
+  }
+}
+
+proof fn silt_settles_and_kills_nothing(was: Tracker, next: Tracker, site: Site, survey: Size) {
+  require is_true_step(was, next, site, survey), reads_the_same(was, next)
+  require every colony in was.colonies { never_settles_or_dies(colony) }
+  claim every colony in next.colonies { never_settles_or_dies(colony) }
+}
+
+proof fn silt_gains_and_loses_nothing(was: Tracker, next: Tracker, site: Site, survey: Size) {
+  require is_true_step(was, next, site, survey), reads_the_same(was, next)
+  require every colony in was.colonies { never_gains_or_loses(colony) }
+  claim every colony in next.colonies { never_gains_or_loses(colony) }
+
+  (last, now) = (was.last_view(), next.view())
+  prove remembers(was)
+  prove every index in 0..next.colonies.size {
+    tally.count_late(now, last, was.squares, index, now.squares.size) == 0
+  }
+
+  prove every index in 0..next.colonies.size {
+    tally.count_late(last, now, was.squares, index, now.squares.size) == 0
+  }
+
+  prove every index, colony in next.colonies { never_gains_or_loses(colony) } by {
+    prove is_updated(was, now, site.layers[..survey], index, colony)
+    if index >= was.colonies.size or not was.colonies[index].has_ended() {
+      entry = colony.entries[colony.entries.size - 1]
+      prove entry.tally.gained == 0
+      prove entry.tally.lost == 0
+      prove entry.silt.late_gain == 0 and entry.silt.late_loss == 0
+    }
+  }
+}
+
+proof fn run_shows_no_change(run: Run, count: Size) {
+  require count < run.stages.size, readings.never_change(run.site.layers)
+  decreases count
+  claim every colony in run.stages[count].colonies { never_settles_or_dies(colony) }
+  claim every colony in run.stages[count].colonies { never_gains_or_loses(colony) }
+
+  if count > 0 {
+    (was, next) = (run.stages[count - 1], run.stages[count])
+    run_shows_no_change(run, count - 1)
+    silt_settles_and_kills_nothing(was, next, run.site, count - 1)
+    silt_gains_and_loses_nothing(was, next, run.site, count - 1)
+  }
+}
 
 // A colony as it really is, on a reef that doesn't change. `has` marks its squares, and `spot` is
 // one of them.
