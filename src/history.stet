@@ -377,8 +377,8 @@ pub fn follow(site: Site) -> List<Colony> {
   claim every colony in result { adds_up(colony.entries) }
   claim every survey, layer in site.layers {
     every kind: Kind {
-      tells_late(result, site.layers, layer.squares.size, kind, survey, true)
-        and tells_late(result, site.layers, layer.squares.size, kind, survey, false)
+      tells_late(result, site.layers, layer.squares.size, kind, survey, :gain)
+        and tells_late(result, site.layers, layer.squares.size, kind, survey, :loss)
     }
   }
 
@@ -410,12 +410,12 @@ pub fn follow(site: Site) -> List<Colony> {
 
   prove every survey, layer in site.layers {
     every kind: Kind {
-      every is_gain: Bool {
-        tells_late(tracker.colonies, site.layers, layer.squares.size, kind, survey, is_gain)
+      every direction: Direction {
+        tells_late(tracker.colonies, site.layers, layer.squares.size, kind, survey, direction)
       }
     }
   } by {
-    run_tells_late(run, site.layers.size, kind, survey, is_gain)
+    run_tells_late(run, site.layers.size, kind, survey, direction)
   }
 
   tracker.colonies

@@ -29,19 +29,19 @@ proof fn figure_is_its_share(
   site: Site,
   survey: Size,
   kind: Kind,
-  is_gain: Bool,
+  direction: Direction,
   index: Size,
 ) {
   require is_true_step(was, next, site, survey), index < next.colonies.size
   require is_unbroken(next.colonies[index], survey + 1)
   require index >= was.colonies.size or is_unbroken(was.colonies[index], survey)
 
-  spec colony_at = if is_gain { next.colony_at } else { was.colony_at }
-  claim late_figure(next.colonies[index], kind, survey, is_gain)
+  spec colony_at = if direction is :gain { next.colony_at } else { was.colony_at }
+  claim late_figure(next.colonies[index], kind, survey, direction)
     == range_list(0, colony_at.size).count(at => {
       colony_at[at] is some(holder)
         and holder == index
-        and is_late(site.layers, kind, survey, is_gain, at)
+        and is_late(site.layers, kind, survey, direction, at)
     })
 
   colony = next.colonies[index]
@@ -52,13 +52,13 @@ proof fn figure_is_its_share(
   } else {
     prove entry_of(colony, survey) == colony.entries.last()
     (last, now, area) = (was.last_view(), next.view(), next.squares.size)
-    late = if is_gain {
+    late = if direction is :gain {
       tally.count_late(now, last, was.squares, index, area)
     } else {
       tally.count_late(last, now, was.squares, index, area)
     }
 
-    prove late_figure(colony, kind, survey, is_gain) == if colony.kind == kind { late } else { 0 }
+    prove late_figure(colony, kind, survey, direction) == if colony.kind == kind { late } else { 0 }
   }
 }
 
@@ -69,27 +69,28 @@ proof fn old_figures_stay(
   newest: Size,
   kind: Kind,
   survey: Size,
-  is_gain: Bool,
+  direction: Direction,
 ) {
   require is_true_step(was, next, site, newest), survey < newest
   require every colony in was.colonies { is_unbroken(colony, newest) }
-  claim next.colonies.sum(colony => late_figure(colony, kind, survey, is_gain))
-    == was.colonies.sum(colony => late_figure(colony, kind, survey, is_gain))
+  claim next.colonies.sum(colony => late_figure(colony, kind, survey, direction))
+    == was.colonies.sum(colony => late_figure(colony, kind, survey, direction))
 
   prove every index, colony in next.colonies {
-    late_figure(colony, kind, survey, is_gain)
+    late_figure(colony, kind, survey, direction)
       == if was.colonies.get(index) is some(earlier) {
-        late_figure(earlier, kind, survey, is_gain)
+        late_figure(earlier, kind, survey, direction)
       } else {
         0
       }
   }
 
-  prove next.colonies[..was.colonies.size].sum(colony => late_figure(colony, kind, survey, is_gain))
-    == was.colonies.sum(colony => late_figure(colony, kind, survey, is_gain))
+  prove next.colonies[..was.colonies.size].sum(
+    colony => late_figure(colony, kind, survey, direction)
+  ) == was.colonies.sum(colony => late_figure(colony, kind, survey, direction))
 }
 
-proof fn run_tells_late(run: Run, count: Size, kind: Kind, survey: Size, is_gain: Bool) {
+proof fn run_tells_late(run: Run, count: Size, kind: Kind, survey: Size, direction: Direction) {
   require survey < count < run.stages.size
   decreases count
 
@@ -100,36 +101,36 @@ proof fn run_tells_late(run: Run, count: Size, kind: Kind, survey: Size, is_gain
     site.layers[survey].squares.size,
     kind,
     survey,
-    is_gain,
+    direction,
   )
 
   newest = count - 1
   (was, next) = (run.stages[newest], run.stages[count])
   run_is_unbroken(run, newest)
   if survey < newest {
-    run_tells_late(run, newest, kind, survey, is_gain)
-    old_figures_stay(was, next, site, newest, kind, survey, is_gain)
+    run_tells_late(run, newest, kind, survey, direction)
+    old_figures_stay(was, next, site, newest, kind, survey, direction)
   } else {
-    colony_at = if is_gain { next.colony_at } else { was.colony_at }
+    colony_at = if direction is :gain { next.colony_at } else { was.colony_at }
     prove every index, colony in next.colonies {
-      late_figure(colony, kind, survey, is_gain) == range_list(0, colony_at.size).count(at => {
+      late_figure(colony, kind, survey, direction) == range_list(0, colony_at.size).count(at => {
         colony_at[at] is some(holder)
           and holder == index
-          and is_late(site.layers, kind, survey, is_gain, at)
+          and is_late(site.layers, kind, survey, direction, at)
       })
     } by {
-      figure_is_its_share(was, next, site, survey, kind, is_gain, index)
+      figure_is_its_share(was, next, site, survey, kind, direction, index)
     }
 
     shares_add_up(
       next.colonies,
       colony_at,
       next.colonies.size,
-      colony => late_figure(colony, kind, survey, is_gain),
-      at => is_late(site.layers, kind, survey, is_gain, at),
+      colony => late_figure(colony, kind, survey, direction),
+      at => is_late(site.layers, kind, survey, direction, at),
     )
     prove every at, holder in colony_at {
-      if is_late(site.layers, kind, survey, is_gain, at) {
+      if is_late(site.layers, kind, survey, direction, at) {
         holder is some(index) and index < next.colonies.size
       }
     }

@@ -358,23 +358,28 @@ pub spec fn adds_up(entries: [Entry]) -> Bool {
   }
 }
 
-// A colony's `while hidden` figure in one survey, if it's of this type: its gain, or else its loss.
-pub spec fn late_figure(colony: Colony, kind: Kind, survey: Int, is_gain: Bool) -> Int {
+pub spec type Direction = gain | loss
+
+// A colony's `while hidden` gain or loss in one survey, if it's of this type.
+pub spec fn late_figure(colony: Colony, kind: Kind, survey: Int, direction: Direction) -> Int {
   entry = entry_of(colony, survey) else return 0
-  if colony.kind != kind {
-    0
-  } else if is_gain {
-    entry.silt.late_gain
-  } else {
-    entry.silt.late_loss
+  if colony.kind != kind { return 0 }
+  match direction {
+    :gain => entry.silt.late_gain
+    :loss => entry.silt.late_loss
   }
 }
 
-// The survey before couldn't read the square, and it has since come to show this type, or else has
-// ceased to.
-pub spec fn is_late(layers: [Layer], kind: Kind, survey: Int, is_gain: Bool, at: Int) -> Bool {
+// The survey before couldn't read the square, and it has since gained or lost this type.
+pub spec fn is_late(
+  layers: [Layer],
+  kind: Kind,
+  survey: Int,
+  direction: Direction,
+  at: Int,
+) -> Bool {
   (last, now) = (last_reading(layers, survey, at), readings.reading(layers, survey, at))
-  (with_it, without) = if is_gain { (now, last) } else { (last, now) }
+  (with_it, without) = if direction is :gain { (now, last) } else { (last, now) }
   readings.reading(layers, survey - 1, at) is :unreadable
     and with_it == :coral(kind)
     and without is not :unreadable
@@ -388,10 +393,10 @@ pub spec fn tells_late(
   area: Int,
   kind: Kind,
   survey: Int,
-  is_gain: Bool,
+  direction: Direction,
 ) -> Bool {
-  colonies.sum(colony => late_figure(colony, kind, survey, is_gain))
-    == range_list(0, area).count(at => is_late(layers, kind, survey, is_gain, at))
+  colonies.sum(colony => late_figure(colony, kind, survey, direction))
+    == range_list(0, area).count(at => is_late(layers, kind, survey, direction, at))
 }
 
 pub spec fn never_settles_or_dies(colony: Colony) -> Bool {

@@ -89,16 +89,16 @@ pub proof fn totals_follow(before: Page, page: Page, kinds: [Kind]) {
 }
 
 spec fn is_told(row: Row, colonies: [Colony], kind: Kind, survey: Int) -> Bool {
-  row.late_gain == colonies.sum(colony => history.late_figure(colony, kind, survey, true))
-    and row.late_loss == colonies.sum(colony => history.late_figure(colony, kind, survey, false))
+  row.late_gain == colonies.sum(colony => history.late_figure(colony, kind, survey, :gain))
+    and row.late_loss == colonies.sum(colony => history.late_figure(colony, kind, survey, :loss))
 }
 
 proof fn late_squares_agree(layers: [Layer], kind: Kind, survey: Size, end: Size) {
   claim every row: Row {
     every colonies: [Colony] {
       if is_exact(row, kind, layers, survey, end)
-          and history.tells_late(colonies, layers, end, kind, survey, true)
-          and history.tells_late(colonies, layers, end, kind, survey, false) {
+          and history.tells_late(colonies, layers, end, kind, survey, :gain)
+          and history.tells_late(colonies, layers, end, kind, survey, :loss) {
         is_told(row, colonies, kind, survey)
       }
     }
