@@ -3,9 +3,9 @@
 part history_rules, history_step, history_continuity, history_sums, history_late, history_unchanging
 
 import ./doubt { HiddenJoins, Part }
-import ./grid { Frame, Kind, Square }
-import ./links { Link, Succession }
+import ./grid { Kind, Square }
 import ./groups { Grouping, Scene }
+import ./links { Link, Succession }
 import ./readings { last_reading }
 import ./site { Layer, Site }
 import ./tally { Silt, Tally, View }
@@ -368,28 +368,25 @@ fn Tracker.advance(edit self, site: Site, survey: Size) {
 // Returns the colonies in the order that they were found.
 pub fn follow(site: Site) -> List<Colony> {
   // Every entry is true of the ground that its colony held before and after that survey.
-  claim any run: Run {
-    is_run_of(run, site, site.layers.size) and result == run.stages[site.layers.size].colonies
-  }
+  claim come_from_true_run(result, site)
 
+  // No name is used twice.
   claim have_own_names(result)
+
+  // A history has an entry for each survey from its colony's beginning to its end.
   claim every colony in result { is_unbroken(colony, site.layers.size) }
+
+  // A colony's ground changes only as its entries say.
   claim every colony in result { adds_up(colony.entries) }
-  claim every survey, layer in site.layers {
-    every kind: Kind {
-      tells_late(result, site.layers, layer.squares.size, kind, survey, :gain)
-        and tells_late(result, site.layers, layer.squares.size, kind, survey, :loss)
+
+  // The `while hidden` figures count each change under silt once.
+  claim tells_all_late(result, site.layers)
+
+  // On a reef that doesn't change, silt never makes a colony settle, die, gain or lose.
+  claim if readings.never_change(site.layers) {
+    every colony in result {
+      never_settles_or_dies(colony) and never_gains_or_loses(colony)
     }
-  }
-
-  // On a reef that doesn't change, nothing is recruited and nothing dies, whatever silt hides.
-  claim if readings.never_change(site.layers) {
-    every colony in result { never_settles_or_dies(colony) }
-  }
-
-  // Nor does any colony gain or lose a square there.
-  claim if readings.never_change(site.layers) {
-    every colony in result { never_gains_or_loses(colony) }
   }
 
   var tracker = Tracker(site.frame.area())
@@ -405,17 +402,8 @@ pub fn follow(site: Site) -> List<Colony> {
   proof {
     run_is_unbroken(run, site.layers.size)
     run_adds_up(run, site.layers.size)
+    run_tells_all_late(run)
     if readings.never_change(site.layers) { run_shows_no_change(run, site.layers.size) }
-  }
-
-  prove every survey, layer in site.layers {
-    every kind: Kind {
-      every direction: Direction {
-        tells_late(tracker.colonies, site.layers, layer.squares.size, kind, survey, direction)
-      }
-    }
-  } by {
-    run_tells_late(run, site.layers.size, kind, survey, direction)
   }
 
   tracker.colonies

@@ -136,3 +136,22 @@ proof fn run_tells_late(run: Run, count: Size, kind: Kind, survey: Size, directi
     }
   }
 }
+
+proof fn run_tells_all_late(run: Run) {
+  spec layers = run.site.layers
+
+  require run.stages.size == layers.size + 1
+
+  claim tells_all_late(run.stages[layers.size].colonies, layers)
+
+  colonies = run.stages[layers.size].colonies
+  prove every survey, layer in layers {
+    every kind: Kind {
+      every direction: Direction {
+        tells_late(colonies, layers, layer.squares.size, kind, survey, direction)
+      }
+    }
+  } by {
+    run_tells_late(run, layers.size, kind, survey, direction)
+  }
+}

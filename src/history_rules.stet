@@ -313,6 +313,14 @@ spec fn is_run_of(run: Run, site: Site, count: Int) -> Bool {
   identical(run.site, site) and run.stages.size == count + 1
 }
 
+// The colonies are those at the end of a true run through all of the site's surveys.
+spec fn come_from_true_run(colonies: [Colony], site: Site) -> Bool {
+  count = site.layers.size
+  any run: Run {
+    is_run_of(run, site, count) and colonies == run.stages[count].colonies
+  }
+}
+
 // No name is used twice.
 spec fn have_own_names(colonies: [Colony]) -> Bool {
   colonies.all_distinct(colony => (colony.kind, colony.number))
@@ -397,6 +405,16 @@ pub spec fn tells_late(
 ) -> Bool {
   colonies.sum(colony => late_figure(colony, kind, survey, direction))
     == range_list(0, area).count(at => is_late(layers, kind, survey, direction, at))
+}
+
+// They do so for every survey and type, and for both gains and losses.
+pub spec fn tells_all_late(colonies: [Colony], layers: [Layer]) -> Bool {
+  every survey, layer in layers {
+    every kind: Kind {
+      tells_late(colonies, layers, layer.squares.size, kind, survey, :gain)
+        and tells_late(colonies, layers, layer.squares.size, kind, survey, :loss)
+    }
+  }
 }
 
 pub spec fn never_settles_or_dies(colony: Colony) -> Bool {
