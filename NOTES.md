@@ -26,11 +26,10 @@
     change, since each column is as wide as its widest number.
 
 ## Other rules
-- A map can be any rectangle.
-- A pin's square is unreadable.
+README.md explains the words, and the shorthand for maps.
+
+- A map can be any rectangle, and needn't be the size of the others.
 - `a` is another type of coral than `A`, which allows 52 types.
-- A colony keeps its hidden squares, and is linked to coral of its type that's later seen on them,
-  however many surveys lie between.
 - The report's `all` row adds up the types, so a square that changes type is both a loss and a gain
   there.
 - A gain goes to the colony that has the square now, and a loss to the one whose ground it was, seen
