@@ -299,17 +299,6 @@ proof fn totals_settle_status(
   }
 }
 
-proof fn ended_colonies_stay_away(was: Tracker, now: View) {
-  require lives_on_its_ground(was), keeps_hidden_ground(was, now), keeps_names_by_overlap(was, now)
-  require every at, square in now.squares {
-    if square is :sand { now.colony_at[at] is none }
-  }
-
-  claim every index, colony in was.colonies {
-    if colony.has_ended() { not holds_ground(now.colony_at, index) }
-  }
-}
-
 // `named` is the tracker once the survey's new colonies have been added.
 proof fn findings_update_colony(
   was: Tracker,
@@ -335,9 +324,7 @@ proof fn findings_update_colony(
   claim is_updated(was, now, earlier, index, colony)
   claim colony.has_ended() != holds_ground(now.colony_at, index)
 
-  if named.colonies[index].has_ended() {
-    ended_colonies_stay_away(was, now)
-  } else {
+  if not named.colonies[index].has_ended() {
     totals_settle_status(was, now, named.colonies, index, colony.entries[colony.entries.size - 1])
   }
 }

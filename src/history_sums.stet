@@ -8,6 +8,38 @@ spec fn adds_up_to(colony: Colony, index: Int, view: View) -> Bool {
     and (colony.has_ended() or ground_size(entry) == tally.count_ground(view, index))
 }
 
+// If a colony has uncovered nothing, each of its squares had been read before.
+proof fn all_ground_was_read(
+  was: Tracker,
+  now: View,
+  layers: [Layer],
+  survey: Size,
+  colony: Size,
+  start: Size,
+  silt: Silt,
+) {
+  require start < survey <= layers.size, holds_last_readings(was, layers, survey), remembers(was)
+  require keeps_hidden_ground(was, now), silt.uncovered == 0
+  require every at, square in now.squares {
+    if square is :sand { now.colony_at[at] is none }
+  }
+
+  spec last = was.last_view()
+  spec area = now.squares.size
+
+  require tally.is_true_silt(silt, layers[..survey], last, was.squares, now, colony, start, area)
+
+  claim every at, square in was.last_read {
+    if square is :unreadable { now.colony_at[at] != colony }
+  }
+
+  prove every at, square in was.last_read {
+    if square is :unreadable {
+      was.colony_at[at] is none and not readings.has_reading_since(layers[..survey], start, at)
+    }
+  }
+}
+
 proof fn entry_adds_up(was: Tracker, next: Tracker, site: Site, survey: Size, index: Size) {
   require is_true_step(was, next, site, survey), index < next.colonies.size
   require if was.colonies.get(index) is some(colony) {
@@ -18,7 +50,6 @@ proof fn entry_adds_up(was: Tracker, next: Tracker, site: Site, survey: Size, in
 
   (colony, now) = (next.colonies[index], next.view())
   prove remembers(was)
-  unread_squares_have_no_reading(was, site.layers, survey)
   if index >= was.colonies.size or not was.colonies[index].has_ended() {
     entry = colony.entries[colony.entries.size - 1]
     prove is_updated(was, now, site.layers[..survey], index, colony)
@@ -33,6 +64,8 @@ proof fn entry_adds_up(was: Tracker, next: Tracker, site: Site, survey: Size, in
       if index >= was.colonies.size {
         prove entry.silt.unseen == 0
       } else if entry.silt.uncovered == 0 {
+        start = colony.entries[0].survey
+        all_ground_was_read(was, now, site.layers, survey, index, start, entry.silt)
         tally.ground_changes_by_gains_and_losses(
           was.last_view(),
           was.view(),
@@ -41,15 +74,6 @@ proof fn entry_adds_up(was: Tracker, next: Tracker, site: Site, survey: Size, in
           now.squares.size,
         )
       }
-    }
-  }
-}
-
-proof fn unread_squares_have_no_reading(was: Tracker, layers: [Layer], count: Size) {
-  require count <= layers.size, holds_last_readings(was, layers, count)
-  claim every at, square in was.last_read {
-    if square is :unreadable {
-      was.colony_at[at] is none and not readings.has_reading_since(layers[..count], 0, at)
     }
   }
 }
