@@ -40,7 +40,7 @@ README.md explains the words, and the shorthand for maps.
   part that comes first in reading order.
 - An overlap counts a colony's hidden squares only where they're now seen with its type. So
   `AAAAAAAA`, `A????.AA` names the right-hand part A1.
-- A name is never used again. Coral that returns where a colony disappeared is a new colony.
+- Coral that returns where a colony disappeared is a new colony.
 - After a split or a merge, a colony's hidden squares go with the part of it that was seen and that
   leads to them, by steps through those squares. Any that no part leads to stay with the colony, or
   if it merged, go to the one that it overlapped most.
